@@ -1,0 +1,20 @@
+# Notes
+
+## Open questions about the spec
+- **May an ordinary feeder go ahead of an essential one that doesn't fit yet?** The spec ranks only
+  "among feeders that fit", so it may. Its heat can then keep the essential feeder off for longer.
+- **How far is the look-ahead?** The spec doesn't say. It's six hours unless the engineer sets it.
+  Overheating that's further off doesn't hold a feeder back, but the report warns of it.
+- **Which temperature has the limit?** The winding's hot spot always does. The engineer may give one
+  for the top oil too, and then both have to hold.
+
+## Rules that must always hold
+1. After I reconnect a feeder, the transformer stays under its limit for the whole look-ahead,
+   whatever else the timetable has me reconnect meanwhile.
+2. Among feeders that fit, essential ones go first, and then those that have been off longest.
+3. Nobody is kept in the dark when their feeder fits.
+4. No feeder is reconnected during one of its scheduled outages.
+5. A feeder's extra outage is exactly the whole minutes that it's off outside the schedule.
+6. The peaks and the insulation life that I'm shown are those of the timetable that I'm shown, and
+   reconnecting everything at once is worked out in the same way.
+7. If the timetable overheats the transformer anyway, or leaves a feeder off, I'm told.
