@@ -1,4 +1,5 @@
 // Values that several modules' tests share.
+import ./rebound { Growth, Rebound }
 import ./thermal { Transformer }
 
 // A fan-cooled transformer, whose hot spot settles 80 K over the air at its rated load.
@@ -15,4 +16,12 @@ pub const transformer = Transformer {
   k21: 2.0,
   k22: 2.0,
   paper: :kraft,
+}
+
+pub const homes = Rebound {
+  growth: [
+    Growth { outage_minutes: 60.0, peak_factor: 2.0, hold_minutes: 10.0 },
+    Growth { outage_minutes: 180.0, peak_factor: 2.5, hold_minutes: 30.0 },
+  ],
+  decay_minutes: 20.0,
 }
