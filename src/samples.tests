@@ -1,5 +1,6 @@
 // Values that several modules' tests share.
 import ./rebound { Growth, Rebound }
+import ./study { Feeder, Outage }
 import ./thermal { Transformer }
 
 // A fan-cooled transformer, whose hot spot settles 80 K over the air at its rated load.
@@ -24,4 +25,15 @@ pub const homes = Rebound {
     Growth { outage_minutes: 180.0, peak_factor: 2.5, hold_minutes: 30.0 },
   ],
   decay_minutes: 20.0,
+}
+
+// A feeder of homes whose normal load is the same all day. Each outage is its start and its end.
+pub fn feeder(name: Str, kva: F64, outages: [(Size, Size)]) -> Feeder {
+  Feeder {
+    name,
+    is_essential: false,
+    daily_kva: List.filled(1440, kva),
+    rebound: homes,
+    outages: outages.map(((start, end)) => Outage { start, end }),
+  }
 }

@@ -1,0 +1,61 @@
+// All that the engineer has told us, after it has been checked. A time is a count of minutes from
+// the study's start, and minute m lasts from time m to time m + 1.
+import ./clock { LocalTime, minutes_per_day }
+import ./rebound { Rebound }
+import ./thermal { Limit, Transformer }
+
+// A scheduled outage. The feeder may be reconnected at `end`.
+pub data Outage { start: Size, end: Size } where start < end
+
+pub data Feeder {
+  name: Text,
+  is_essential: Bool,
+  daily_kva: List<F64>,  // the normal load in each of the study's first 1,440 minutes
+  rebound: Rebound,
+  outages: List<Outage>,  // in any order, and they may overlap
+} where daily_kva.size == minutes_per_day
+
+pub data Study {
+  start: LocalTime,
+  minutes: Size,
+  look_ahead: Size,
+  transformer: Transformer,
+  limit: Limit,
+  air: List<F64>,  // for each minute, as far as the last look-ahead reaches
+  feeders: List<Feeder>,
+} where air.size == minutes + look_ahead
+
+pub fn Feeder.normal_kva(self, minute: Size) -> F64 { @daily_kva[minute % minutes_per_day] }
+
+pub fn Feeder.is_scheduled_off(self, minute: Int) -> Bool {
+  @outages.any(outage => outage.start <= minute < outage.end)
+}
+
+// Returns the first minute from `now` on that's in a scheduled outage, or `horizon` if none comes
+// before that.
+pub fn Feeder.next_cut(self, now: Size, horizon: Size) -> Size {
+  require now <= horizon
+
+  claim now <= result <= horizon
+  claim result == horizon or @is_scheduled_off(result)
+  claim every minute in now..result { not @is_scheduled_off(minute) }
+
+  var first = horizon
+  for outage in @outages {
+    if outage.end > now { first = min(first, max(outage.start, now)) }
+  }
+
+  first
+}
+
+// Returns how many of the minutes from `off_at` until `on_at` aren't in a scheduled outage.
+pub fn Feeder.extra_minutes(self, off_at: Size, on_at: Size) -> Size {
+  claim result == range_list(off_at, on_at).count(minute => not @is_scheduled_off(minute))
+
+  var extra = 0
+  for minute in off_at..on_at {
+    if not @is_scheduled_off(minute) { extra += 1 }
+  }
+
+  extra
+}
