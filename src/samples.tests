@@ -37,3 +37,6 @@ pub fn feeder(name: Str, kva: F64, outages: [(Size, Size)]) -> Feeder {
     outages: outages.map(((start, end)) => Outage { start, end }),
   }
 }
+
+// A small study file, which tests vary by replacing parts of its text.
+pub const file: Str = embed "../test/small.json"
