@@ -1,7 +1,8 @@
 // Values that several modules' tests share.
+import ./clock { LocalTime }
 import ./rebound { Growth, Rebound }
-import ./study { Feeder, Outage }
-import ./thermal { Transformer }
+import ./study { Feeder, Outage, Study }
+import ./thermal { Limit, Transformer }
 
 // A fan-cooled transformer, whose hot spot settles 80 K over the air at its rated load.
 pub const transformer = Transformer {
@@ -40,3 +41,16 @@ pub fn feeder(name: Str, kva: F64, outages: [(Size, Size)]) -> Feeder {
 
 // A small study file, which tests vary by replacing parts of its text.
 pub const file: Str = embed "../test/small.json"
+
+// Ten hours at 20 °C, with a limit of 120 °C and a look-ahead of two hours.
+pub fn study_of(feeders: [Feeder]) -> Study {
+  Study {
+    start: LocalTime { minutes: 0 },
+    minutes: 600,
+    look_ahead: 120,
+    transformer,
+    limit: Limit { winding: 120.0 },
+    air: List.filled(720, 20.0),
+    feeders,
+  }
+}

@@ -1,0 +1,87 @@
+// A substation as it goes through a study, a minute at a time. The scheduled cuts happen by
+// themselves, and the caller decides when each feeder is reconnected.
+import ./rebound { Surge }
+import ./study { Feeder, Study }
+import ./thermal { Heat }
+
+// A stretch of time in which a feeder is on. It lasts until the feeder's next scheduled cut.
+data Supply { on_at: Size, off_at: Size, surge: Surge }
+
+// A feeder, by its place in the study, that went off and was brought back.
+pub data Reconnection { feeder: Size, off_at: Size, on_at: Size }
+
+pub type Substation {
+  pub readonly study: read Study,
+  pub readonly now: Size,
+  pub readonly heat: Heat,
+  // The transformer's load in each minute. From `now` on, it's what the load will be unless
+  // another feeder is reconnected.
+  pub readonly kva: List<F64>,
+  supplies: List<Supply>,  // each feeder's latest
+  pub readonly reconnections: List<Reconnection>,
+}
+
+// Starts with every feeder on, at its normal load.
+pub fn Substation.new(study: Study) -> Substation {
+  var kva = List.filled(study.air.size, 0.0), supplies = List<Supply>()
+  for feeder in study.feeders {
+    supply = Supply {
+      on_at: 0,
+      off_at: feeder.next_cut(0, study.air.size),
+      surge: feeder.rebound.after(0.0),
+    }
+
+    add_demand(edit kva, feeder, supply)
+    supplies.push(supply)
+  }
+
+  Substation { study, now: 0, heat: starting_heat(study), kva, supplies, reconnections: [] }
+}
+
+// The transformer is taken to have settled at the load and the air of the study's first minute.
+fn starting_heat(study: Study) -> Heat {
+  study.transformer.settled(study.feeders.sum(feeder => feeder.normal_kva(0)), study.air[0])
+}
+
+fn Supply.demand(self, feeder: Feeder, minute: Size) -> F64 {
+  feeder.normal_kva(minute) * @surge.factor(minute - @on_at)
+}
+
+fn add_demand(edit kva: [F64], feeder: Feeder, supply: Supply) {
+  for minute in supply.on_at..supply.off_at { kva[minute] += supply.demand(feeder, minute) }
+}
+
+// Returns when the feeder went off, or if it's on, when it will.
+pub fn Substation.off_at(self, feeder: Size) -> Size { @supplies[feeder].off_at }
+
+// A feeder is waiting if it's off, and the schedule doesn't say that it has to be.
+pub fn Substation.is_waiting(self, feeder: Size) -> Bool {
+  @off_at(feeder) <= @now and not @study.feeders[feeder].is_scheduled_off(@now)
+}
+
+// Returns the supply that a waiting feeder would have if it were reconnected now.
+fn Substation.next_supply(self, feeder: Size) -> Supply {
+  last = @supplies[feeder]
+  carried_over = last.surge.unrecovered_minutes(last.off_at - last.on_at)
+  Supply {
+    on_at: @now,
+    off_at: @study.feeders[feeder].next_cut(@now, @kva.size),
+    surge: @study.feeders[feeder].rebound.after(F64(@now - last.off_at) + carried_over),
+  }
+}
+
+pub fn Substation.reconnect(edit self, feeder: Size) {
+  require @is_waiting(feeder)
+
+  supply = @next_supply(feeder)
+  @reconnections.push(Reconnection { feeder, off_at: @off_at(feeder), on_at: @now })
+  add_demand(edit @kva, @study.feeders[feeder], supply)
+  @supplies[feeder] = supply
+}
+
+pub fn Substation.pass_minute(edit self) {
+  require @now < @study.minutes
+
+  @heat = @study.transformer.step(@heat, @kva[@now], @study.air[@now])
+  @now += 1
+}

@@ -1,0 +1,51 @@
+import ./samples { feeder, study_of }
+
+fn Substation.pass_until(edit self, minute: Size) {
+  while @now < minute { @pass_minute() }
+}
+
+test "a substation with no outage stays as it settled" {
+  study = study_of([feeder("A", 600.0, []), feeder("B", 400.0, [])])
+  var station = Substation.new(study)
+  station.pass_until(600)
+  expect station.heat.winding().is_near(100.0, 1e-9)
+}
+
+test "an outage at the very start finds the transformer warm" {
+  study = study_of([feeder("A", 1000.0, [(0, 60)])])
+  station = Substation.new(study)
+  expect station.kva[0] == 0.0 and station.heat.winding().is_near(100.0, 1e-9)
+}
+
+test "a feeder waits from the end of its outage until it's reconnected" {
+  study = study_of([feeder("A", 100.0, [(10, 70)])])
+  var station = Substation.new(study)
+  for minute in 0..80 {
+    expect station.is_waiting(0) == (minute >= 70)
+    station.pass_minute()
+  }
+
+  station.reconnect(0)
+  expect not station.is_waiting(0)
+  expect station.reconnections == [Reconnection { feeder: 0, off_at: 10, on_at: 80 }]
+}
+
+test "waiting makes the surge larger" {
+  study = study_of([feeder("A", 100.0, [(10, 70)]), feeder("B", 50.0, [])])
+  var station = Substation.new(study)
+  station.pass_until(130)
+  station.reconnect(0)
+  expect [9, 10, 129, 130, 150].map(minute => station.kva[minute])
+    == [150.0, 50.0, 50.0, 275.0, 275.0]
+}
+
+test "a few minutes of power between two outages don't reset the surge" {
+  study = study_of([feeder("A", 100.0, [(10, 70), (75, 135)])])
+  var station = Substation.new(study)
+  for minute in [70, 135] {
+    station.pass_until(minute)
+    station.reconnect(0)
+  }
+
+  expect [74, 75, 135].map(minute => station.kva[minute]) == [200.0, 0.0, 225.0]
+}
