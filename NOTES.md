@@ -5,6 +5,9 @@
   "among feeders that fit", so it may. Its heat can then keep the essential feeder off for longer.
 - **How far is the look-ahead?** The spec doesn't say. It's six hours unless the engineer sets it.
   Overheating that's further off doesn't hold a feeder back, but the report warns of it.
+- **May the look-ahead count on later scheduled cuts?** It does, or a feeder would be held off for an
+  evening peak that it's going to miss. So a feeder that's too large to stay on can get a few
+  minutes of power just before its next cut. The report says when a look-ahead includes a cut.
 - **Which temperature has the limit?** The winding's hot spot always does. The engineer may give one
   for the top oil too, and then both have to hold.
 

@@ -1,4 +1,6 @@
 import ./samples { feeder, study_of }
+import ./study { Feeder }
+import ./thermal { Limit }
 
 // Lists each reconnection as its feeder's name and its minute.
 fn order(station: Substation) -> Text {
@@ -13,4 +15,56 @@ test "all at once, each feeder comes back as its outage ends" {
 test "outages that touch or overlap are one outage" {
   study = study_of([feeder("A", 100.0, [(120, 150), (0, 60), (60, 130)])])
   expect order(all_at_once(study)) == "A@150"
+}
+
+fn essential(ordinary: Feeder) -> Feeder { Feeder { ..ordinary, is_essential: true } }
+
+test "essential feeders go first, then those off longest, then those listed first" {
+  study = study_of([
+    feeder("A", 10.0, [(30, 60)]),
+    feeder("B", 10.0, [(30, 60)]),
+    feeder("C", 10.0, [(0, 60)]),
+    essential(feeder("D", 10.0, [(50, 60)])),
+    essential(feeder("E", 10.0, [(40, 60)])),
+  ])
+  expect order(staged(study)) == "E@60 D@60 C@60 A@60 B@60"
+}
+
+// The minutes here and in the test of the oil's limit agree with a separate integration in steps
+// of 0.3 seconds.
+test "a feeder waits for the surge before it to ease" {
+  study = study_of([feeder("A", 330.0, [(0, 120)]), essential(feeder("B", 330.0, [(0, 120)]))])
+  expect order(staged(study)) == "B@120 A@138"
+}
+
+test "a feeder that never fits stays off, and doesn't hold up one that does" {
+  study = study_of([essential(feeder("A", 1000.0, [(0, 120)])), feeder("B", 100.0, [(0, 120)])])
+  expect order(staged(study)) == "B@120"
+}
+
+test "a feeder that's still waiting at its next outage has been off since the first" {
+  // From minute 100 to 149, A's load is too large to carry for even a minute.
+  var held = feeder("A", 10.0, [(0, 120), (130, 200)])
+  for minute in 100..150 { held.daily_kva[minute] = 9000.0 }
+  study = study_of([feeder("B", 10.0, [(100, 200)]), held])
+  station = staged(study)
+  expect order(station) == "A@200 B@200" and station.reconnections[0].off_at == 0
+}
+
+// NOTES.md has an open question about this.
+test "the look-ahead counts on the next scheduled cut" {
+  study = study_of([feeder("A", 400.0, [(0, 120)]), feeder("C", 900.0, [(0, 120), (130, 200)])])
+  expect order(staged(study)) == "A@120 C@127"
+}
+
+test "the oil's limit holds a feeder back too" {
+  study = study_of([feeder("A", 300.0, [(0, 120)]), feeder("B", 300.0, [(0, 120)])])
+  expect order(staged(study)) == "A@120 B@120"
+  expect order(staged(Study { ..study, limit: Limit { winding: 120.0, oil: 50.0 } }))
+    == "A@120 B@142"
+}
+
+test "nothing is reconnected while the feeders that stayed on overheat the transformer" {
+  study = study_of([feeder("A", 1300.0, []), essential(feeder("B", 1.0, [(0, 60)]))])
+  expect order(staged(study)) == ""
 }

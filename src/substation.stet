@@ -70,6 +70,23 @@ fn Substation.next_supply(self, feeder: Size) -> Supply {
   }
 }
 
+// The look-ahead. A waiting feeder fits if, with it reconnected now and no other after it, the
+// transformer is under the limit now and after each minute of the look-ahead.
+pub fn Substation.fits(self, feeder: Size) -> Bool {
+  require @now < @study.minutes, @is_waiting(feeder)
+
+  supply = @next_supply(feeder)
+  var heat = @heat
+  for minute in @now..@now + @study.look_ahead {
+    if not @study.limit.allows(heat) { return false }
+    var kva = @kva[minute]
+    if minute < supply.off_at { kva += supply.demand(@study.feeders[feeder], minute) }
+    heat = @study.transformer.step(heat, kva, @study.air[minute])
+  }
+
+  @study.limit.allows(heat)
+}
+
 pub fn Substation.reconnect(edit self, feeder: Size) {
   require @is_waiting(feeder)
 

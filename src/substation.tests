@@ -49,3 +49,16 @@ test "a few minutes of power between two outages don't reset the surge" {
 
   expect [74, 75, 135].map(minute => station.kva[minute]) == [200.0, 0.0, 225.0]
 }
+
+test "the look-ahead sees a surge that only overheats after some minutes" {
+  look_ahead = each(2, 120)
+  study = Study {
+    ..study_of([feeder("A", 800.0, [(0, 60)])]),
+    minutes: 720 - look_ahead,
+    look_ahead,
+  }
+
+  var station = Substation.new(study)
+  station.pass_until(60)
+  expect station.fits(0) == (look_ahead == 2)
+}
