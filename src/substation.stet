@@ -102,3 +102,13 @@ pub fn Substation.pass_minute(edit self) {
   @heat = @study.transformer.step(@heat, @kva[@now], @study.air[@now])
   @now += 1
 }
+
+// Returns the heat at each time from the start until now, inclusive.
+pub fn Substation.history(self) -> List<Heat> {
+  var heats: List<Heat> = [starting_heat(@study)]
+  for minute in 0..@now {
+    heats.push(@study.transformer.step(heats[minute], @kva[minute], @study.air[minute]))
+  }
+
+  heats
+}

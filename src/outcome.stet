@@ -1,0 +1,89 @@
+// What a restoration did to the transformer and to the customers.
+import ./study { Study }
+import ./substation { Substation }
+import ./thermal { Heat }
+
+pub data Peak { celsius: F64, minute: Size }
+
+// A stretch of time in which a feeder was off. `on_at` is none if it's still off at the end.
+pub data Interruption { feeder: Size, off_at: Size, on_at: Size?, extra_minutes: Size }
+
+pub data Outcome {
+  heats: List<Heat>,  // at each time from the study's start to its end, inclusive
+  winding_peak: Peak,
+  oil_peak: Peak,
+  life_used_minutes: F64,
+  overheated_at: List<Size>,          // the times at which the transformer wasn't under its limit
+  interruptions: List<Interruption>,  // in the order that they ended
+}
+
+// A temperature or the aging was too large to hold, which no real transformer comes near.
+pub data Overflow {}
+
+pub fn Outcome.of(station: Substation) -> Outcome {
+  study = station.study
+  heats = station.history()
+  life_used_minutes = life_used(study, heats)
+  if not (life_used_minutes.is_finite() and heats.all(heat => heat.winding().is_finite())) {
+    fail Overflow {}
+  }
+
+  Outcome {
+    heats,
+    winding_peak: peak(heats.map(heat => heat.winding())),
+    oil_peak: peak(heats.map(heat => heat.oil)),
+    life_used_minutes,
+    overheated_at: overheated_at(study, heats),
+    interruptions: interruptions(station),
+  }
+}
+
+// Each minute ages the paper at the temperature that it ends with, as in IEC 60076-7.
+fn life_used(study: Study, heats: [Heat]) -> F64 {
+  heats[1..].sum(heat => study.transformer.paper.aging_rate(heat.winding()))
+}
+
+// Returns the highest temperature, and when it's first reached.
+fn peak(temperatures: [F64]) -> Peak {
+  var highest = Peak { celsius: temperatures[0], minute: 0 }
+  for minute, celsius in temperatures {
+    if celsius > highest.celsius { highest = Peak { celsius, minute } }
+  }
+
+  highest
+}
+
+fn overheated_at(study: Study, heats: [Heat]) -> List<Size> {
+  var times = List<Size>()
+  for minute, heat in heats {
+    if not study.limit.allows(heat) { times.push(minute) }
+  }
+
+  times
+}
+
+fn interruptions(station: Substation) -> List<Interruption> {
+  var all = station.reconnections.map(it => interruption(station, it.feeder, it.off_at, it.on_at))
+  for feeder in 0..station.study.feeders.size {
+    off_at = station.off_at(feeder)
+    if off_at < station.now { all.push(interruption(station, feeder, off_at, none)) }
+  }
+
+  all
+}
+
+fn interruption(station: Substation, feeder: Size, off_at: Size, on_at: Size?) -> Interruption {
+  extra_minutes = station.study.feeders[feeder].extra_minutes(off_at, on_at else station.now)
+  Interruption { feeder, off_at, on_at, extra_minutes }
+}
+
+pub fn Outcome.extra_minutes(self, feeder: Size) -> Int {
+  @interruptions.filter(it => it.feeder == feeder).sum(it => it.extra_minutes)
+}
+
+pub fn Outcome.still_off(self) -> List<Interruption> {
+  @interruptions.filter(it => it.on_at is none)
+}
+
+// True if the transformer stays under its limit, and every feeder is back by the end.
+pub fn Outcome.is_sound(self) -> Bool { @overheated_at.is_empty() and @still_off().is_empty() }
