@@ -1,0 +1,127 @@
+// The report that the engineer reads.
+import printf
+import unicode
+import ./outcome { Interruption, Outcome, Peak }
+import ./study { Study }
+
+pub fn render(study: Study, staged: Outcome, at_once: Outcome) -> Text {
+  [
+    "Switching timetable\n{timetable(study, staged)}",
+    "Extra outage\n{extra_outage(study, staged)}",
+    "Heat and aging\n{comparison(study, staged, at_once)}",
+    verdict(study, staged),
+  ].join("\n")
+}
+
+type Switching { minute: Size, cells: List<Text> }
+
+fn timetable(study: Study, staged: Outcome) -> Text {
+  if staged.interruptions.is_empty() { return "No outage is scheduled.\n" }
+
+  // The sort is stable, so in one minute the cuts come first, and then reconnections in their
+  // order.
+  var switchings = List<Switching>()
+  for cut in staged.interruptions.sorted_by(it => it.feeder) {
+    switchings.push(switching(study, staged, cut.off_at, "off", cut.feeder))
+  }
+
+  for cut in staged.interruptions {
+    on_at = cut.on_at else continue
+    var reconnection = switching(study, staged, on_at, "on", cut.feeder)
+    reconnection.cells.append(["{on_at - cut.off_at}", "{cut.extra_minutes}"])
+    switchings.push(reconnection)
+  }
+
+  switchings.sort_by(it => it.minute)
+
+  var rows: List<List<Text>> = [
+    ["Time", "Switch", "Feeder", "Oil °C", "Winding °C", "Minutes off", "Extra minutes"],
+  ]
+  for it in switchings { rows.push(it.cells) }
+  unicode.format_table(rows, [:left, :left, :left, :right, :right, :right, :right])
+}
+
+fn switching(study: Study, staged: Outcome, minute: Size, action: Str, feeder: Size) -> Switching {
+  heat = staged.heats[minute]
+  Switching {
+    minute,
+    cells: [
+      "{study.start.plus(minute)}",
+      action,
+      study.feeders[feeder].name,
+      degrees(heat.oil),
+      degrees(heat.winding()),
+    ],
+  }
+}
+
+fn extra_outage(study: Study, staged: Outcome) -> Text {
+  var rows: List<List<Text>> = [["Feeder", "Essential", "Extra minutes"]]
+  for index, feeder in study.feeders {
+    essential = if feeder.is_essential { "yes" } else { "no" }
+    rows.push([feeder.name, essential, "{staged.extra_minutes(index)}"])
+  }
+
+  unicode.format_table(rows, [:left, :left, :right])
+}
+
+const measures = [
+  "Peak winding °C",
+  "  reached at",
+  "Peak oil °C",
+  "  reached at",
+  "Minutes at or over the limit",
+  "Insulation life used, hours",
+]
+
+// Returns a cell for each of `measures`.
+fn measure(study: Study, outcome: Outcome) -> List<Text> {
+  [
+    degrees(outcome.winding_peak.celsius),
+    "{study.start.plus(outcome.winding_peak.minute)}",
+    degrees(outcome.oil_peak.celsius),
+    "{study.start.plus(outcome.oil_peak.minute)}",
+    "{outcome.overheated_at.count(minute => minute > 0)}",  // by the time that each minute ends
+    (outcome.life_used_minutes / 60.0).to_fixed(2),
+  ]
+}
+
+fn comparison(study: Study, staged: Outcome, at_once: Outcome) -> Text {
+  staged_cells = measure(study, staged)
+  at_once_cells = measure(study, at_once)
+  var rows: List<List<Text>> = [["", "This timetable", "All at once"]]
+  for row, label in measures { rows.push([label, staged_cells[row], at_once_cells[row]]) }
+  unicode.format_table(rows, [:left, :right, :right])
+}
+
+fn verdict(study: Study, staged: Outcome) -> Text {
+  var limit = "winding {study.limit.winding} °C"
+  if study.limit.oil is some(oil) { limit.add(", oil {oil} °C") }
+
+  var text = if staged.overheated_at.first() is some(minute) {
+    "WARNING: this timetable first reaches the limit ({limit}) at {study.start.plus(minute)}.\n"
+      + "That's outside every look-ahead, and comes from feeders that are already on.\n"
+  } else {
+    "This timetable stays under the limit ({limit}).\n"
+  }
+
+  for cut in staged.still_off() {
+    name = printf.replace_control_chars(study.feeders[cut.feeder].name)
+    text.add("WARNING: {name} is still off when the study ends, ")
+    text.add("at {study.start.plus(study.minutes)}.\n")
+  }
+
+  if staged.interruptions.any(it => looked_ahead_to_a_cut(study, staged, it)) {
+    text.add("A look-ahead counted on a later cut. If a cut is late or canceled, plan again.\n")
+  }
+
+  text
+}
+
+fn looked_ahead_to_a_cut(study: Study, staged: Outcome, ended: Interruption) -> Bool {
+  on_at = ended.on_at else return false
+  staged.interruptions.any(cut => on_at <= cut.off_at < on_at + study.look_ahead)
+}
+
+// This rounds down, so that a temperature that's just under the limit isn't shown as the limit.
+fn degrees(celsius: F64) -> Text { ((celsius * 10.0).floor() / 10.0).to_fixed(1) }

@@ -1,0 +1,68 @@
+import ./restoration
+import ./samples { feeder, study_of }
+import ./study { Feeder }
+
+fn report_for(feeders: [Feeder]) -> Text {
+  study = study_of(feeders)
+  render(study, Outcome.of(restoration.staged(study)), Outcome.of(restoration.all_at_once(study)))
+}
+
+test "a whole report" {
+  essential = Feeder { ..feeder("Clinic", 330.0, [(30, 120)]), is_essential: true }
+  expect report_for([feeder("Flats", 350.0, [(0, 120)]), essential]) == """
+    Switching timetable
+    Time              Switch  Feeder  Oil °C  Winding °C  Minutes off  Extra minutes
+    1970-01-01 00:00  off     Flats     46.7        67.9
+    1970-01-01 00:30  off     Clinic    42.1        44.8
+    1970-01-01 02:00  on      Clinic    32.0        27.0           90              0
+    1970-01-01 02:12  on      Flats     34.4        52.2          132             12
+
+    Extra outage
+    Feeder  Essential  Extra minutes
+    Flats   no                    12
+    Clinic  yes                    0
+
+    Heat and aging
+                                    This timetable       All at once
+    Peak winding °C                          119.6             123.3
+      reached at                  1970-01-01 02:37  1970-01-01 02:26
+    Peak oil °C                               54.2              54.8
+      reached at                  1970-01-01 03:03  1970-01-01 02:52
+    Minutes at or over the limit                 0                12
+    Insulation life used, hours               4.49              6.11
+
+    This timetable stays under the limit (winding 120 °C).
+
+    """
+}
+
+test "a study with no outage has no timetable" {
+  expect report_for([feeder("A", 500.0, [])]).contains("timetable\nNo outage is scheduled.\n\n")
+}
+
+test "in one minute, a cut is listed before the reconnection that counts on it" {
+  report = report_for([feeder("A", 10.0, [(0, 60)]), feeder("B", 10.0, [(60, 300)])])
+  expect report.lines()[2..6].map(line => line.words().list()[1..4].join(" "))
+    == ["00:00 off A", "01:00 off B", "01:00 on A", "05:00 on B"]
+  expect report.ends_with("If a cut is late or canceled, plan again.\n")
+}
+
+test "a feeder that's left off gets a warning, with its name made safe to print" {
+  report = report_for([feeder("A\nB", 1000.0, [(0, 120)])])
+  expect report.ends_with("WARNING: A�B is still off when the study ends, at 1970-01-01 10:00.\n")
+  expect not report.contains("A\nB")
+}
+
+test "overheating gets a warning" {
+  report = report_for([feeder("A", 1300.0, [])])
+  expect report.contains(
+    "WARNING: this timetable first reaches the limit (winding 120 °C) at 1970-01-01 00:00."
+  )
+  expect not report.contains("stays under")
+  expect report.lines().any(line => line.words().list().join(" ").ends_with("the limit 600 600"))
+}
+
+test "a temperature is rounded down" {
+  expect [119.99, 120.0, 0.0, -0.01].map(celsius => degrees(celsius))
+    == ["119.9", "120.0", "0.0", "-0.1"]
+}
