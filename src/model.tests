@@ -193,3 +193,25 @@ test "the timetable matches the model's" (drawn: Drawn) {
 test "reconnecting all at once matches the model" (drawn: Drawn) {
   check_against_model(drawn.study(), is_staged: false)
 }
+
+// Generated studies are seldom decided by a look-ahead's last minute, or by a cut that's inside it.
+test "the timetable matches the model's when the limit is tight" {
+  cut_once: [DrawnOutage?; 2] = [DrawnOutage { start: 0, length: 10 }, none]
+  cut_twice: [DrawnOutage?; 2] = [
+    DrawnOutage { start: 1, length: 8 },
+    DrawnOutage { start: 9, length: 2 },
+  ]
+  drawn = Drawn {
+    feeders: [
+      DrawnFeeder { is_essential: false, load: 7, outages: cut_once },
+      DrawnFeeder { is_essential: false, load: 6, outages: cut_twice },
+      DrawnFeeder { is_essential: true, load: 5, outages: cut_once },
+      none,
+    ],
+    look_ahead: each(0, 1, 3, 12),
+    limit: each(0..13),
+    oil_limit: none,
+  }
+
+  check_against_model(drawn.study(), is_staged: true)
+}
