@@ -1,6 +1,6 @@
 // The ways of bringing feeders back. Each returns the substation as it is at the study's end.
 import ./study { Study }
-import ./substation { Substation }
+import ./substation { Substation, stays_under_limit }
 
 // Reconnects each feeder in the minute that its outage ends, however hot the transformer gets.
 pub fn all_at_once(study: Study) -> Substation {
@@ -18,17 +18,44 @@ pub fn all_at_once(study: Study) -> Substation {
 
 // Reconnects feeders one at a time, each as soon as it fits. Several may fit in the same minute.
 pub fn staged(study: Study) -> Substation {
+  claim identical(result.study, study) and result.now == study.minutes
+
+  // This is about the loads of the finished timetable, so no later reconnection spoils it.
+  claim every it in result.reconnections { stays_under_limit(study, result.kva, it.on_at) }
+
   var station = Substation.new(study)
   while station.now < study.minutes {
-    while next_feeder(station) is some(feeder) { station.reconnect(feeder) }
+    invariant identical(station.study, study)
+    invariant every it in station.reconnections { stays_under_limit(study, station.kva, it.on_at) }
+
+    while next_feeder(station) is some(feeder) {
+      invariant identical(station.study, study) and station.now < study.minutes
+      invariant every it in station.reconnections {
+        stays_under_limit(study, station.kva, it.on_at)
+      }
+
+      station.reconnect(feeder)
+    }
+
     station.pass_minute()
   }
 
   station
 }
 
+spec fn is_ready(station: Substation, feeder: Size) -> Bool {
+  station.is_waiting(feeder)
+    and stays_under_limit(station.study, station.kva_with(feeder), station.now)
+}
+
 // Returns the feeder to reconnect now, if any fits. A tie goes to the one that's listed first.
 fn next_feeder(station: Substation) -> Size? {
+  proved require station.now < station.study.minutes
+
+  claim if result is some(chosen) {
+    chosen < station.study.feeders.size and is_ready(station, chosen)
+  }
+
   var best: Size? = none
   for feeder in 0..station.study.feeders.size {
     if not station.is_waiting(feeder) { continue }

@@ -23,7 +23,7 @@ pub data Study {
   limit: Limit,
   air: List<F64>,  // for each minute, as far as the last look-ahead reaches
   feeders: List<Feeder>,
-} where air.size == minutes + look_ahead
+} where minutes > 0, air.size == minutes + look_ahead
 
 pub fn Feeder.normal_kva(self, minute: Size) -> F64 { @daily_kva[minute % minutes_per_day] }
 

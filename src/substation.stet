@@ -20,9 +20,41 @@ pub type Substation {
   supplies: List<Supply>,  // each feeder's latest
   pub readonly reconnections: List<Reconnection>,
 }
+  claim @now <= @study.minutes and @kva.size == @study.air.size
+  claim @supplies.size == @study.feeders.size
+  claim identical(@heat, heat_at(@study, @kva, @now))
+  // No feeder is reconnected during one of its scheduled outages.
+  claim every it in @reconnections {
+    it.feeder < @study.feeders.size
+      and it.off_at <= it.on_at <= @now
+      and not @study.feeders[it.feeder].is_scheduled_off(it.on_at)
+  }
+
+// The transformer's heat at `time`, if it has carried these loads since the study's start.
+pub spec fn heat_at(study: Study, kva: [F64], time: Int) -> Heat {
+  if time <= 0 or time > kva.size or time > study.air.size { return starting_heat(study) }
+  study.transformer.step(heat_at(study, kva, time - 1), kva[time - 1], study.air[time - 1])
+}
+
+// Under these loads, the transformer is under its limit throughout a look-ahead from `time`.
+pub spec fn stays_under_limit(study: Study, kva: [F64], time: Int) -> Bool {
+  every later in time..=time + study.look_ahead { study.limit.allows(heat_at(study, kva, later)) }
+}
+
+// Later loads don't change the heat at an earlier time.
+proof fn past_is_settled(study: Study, a: [F64], b: [F64], time: Int) {
+  require a.size == b.size,
+    time <= a.size,
+    every minute in 0..time { identical(a[minute], b[minute]) }
+  claim identical(heat_at(study, a, time), heat_at(study, b, time))
+
+  if time > 0 { past_is_settled(study, a, b, time - 1) }
+}
 
 // Starts with every feeder on, at its normal load.
 pub fn Substation.new(study: Study) -> Substation {
+  claim identical(result.study, study) and result.now == 0 and result.reconnections.is_empty()
+
   var kva = List.filled(study.air.size, 0.0), supplies = List<Supply>()
   for feeder in study.feeders {
     supply = Supply {
@@ -47,7 +79,21 @@ fn Supply.demand(self, feeder: Feeder, minute: Size) -> F64 {
   feeder.normal_kva(minute) * @surge.factor(minute - @on_at)
 }
 
+spec fn with_demand(kva: [F64], feeder: Feeder, supply: Supply) -> [F64] {
+  claim result.size == kva.size
+
+  range_list(0, kva.size).map(minute => {
+    if supply.on_at <= minute < supply.off_at {
+      kva[minute] + supply.demand(feeder, minute)
+    } else {
+      kva[minute]
+    }
+  })
+}
+
 fn add_demand(edit kva: [F64], feeder: Feeder, supply: Supply) {
+  claim identical(kva, with_demand(old kva, feeder, supply))
+
   for minute in supply.on_at..supply.off_at { kva[minute] += supply.demand(feeder, minute) }
 }
 
@@ -70,14 +116,26 @@ fn Substation.next_supply(self, feeder: Size) -> Supply {
   }
 }
 
+// The loads that the transformer would carry if this feeder were reconnected now.
+pub spec fn Substation.kva_with(self, feeder: Size) -> [F64] {
+  with_demand(@kva, @study.feeders[feeder], @next_supply(feeder))
+}
+
 // The look-ahead. A waiting feeder fits if, with it reconnected now and no other after it, the
 // transformer is under the limit now and after each minute of the look-ahead.
 pub fn Substation.fits(self, feeder: Size) -> Bool {
-  require @now < @study.minutes, @is_waiting(feeder)
+  proved require @now < @study.minutes, feeder < @study.feeders.size, @is_waiting(feeder)
+
+  claim result == stays_under_limit(@study, @kva_with(feeder), @now)
 
   supply = @next_supply(feeder)
+  spec trial = @kva_with(feeder)
+  proof past_is_settled(@study, @kva, trial, @now)
   var heat = @heat
   for minute in @now..@now + @study.look_ahead {
+    invariant identical(heat, heat_at(@study, trial, minute))
+    invariant every time in @now..minute { @study.limit.allows(heat_at(@study, trial, time)) }
+
     if not @study.limit.allows(heat) { return false }
     var kva = @kva[minute]
     if minute < supply.off_at { kva += supply.demand(@study.feeders[feeder], minute) }
@@ -88,12 +146,25 @@ pub fn Substation.fits(self, feeder: Size) -> Bool {
 }
 
 pub fn Substation.reconnect(edit self, feeder: Size) {
-  require @is_waiting(feeder)
+  proved require feeder < @study.feeders.size, @is_waiting(feeder)
 
+  claim identical(@kva, (old self).kva_with(feeder))
+  claim @reconnections
+    == old @reconnections + [Reconnection { feeder, off_at: old @off_at(feeder), on_at: @now }]
+  claim every time in 0..=@now {
+    identical(heat_at(@study, @kva, time), heat_at(@study, old @kva, time))
+  }
+
+  spec before = @kva
   supply = @next_supply(feeder)
   @reconnections.push(Reconnection { feeder, off_at: @off_at(feeder), on_at: @now })
   add_demand(edit @kva, @study.feeders[feeder], supply)
   @supplies[feeder] = supply
+  prove every time in 0..=@now {
+    identical(heat_at(@study, @kva, time), heat_at(@study, before, time))
+  } by {
+    past_is_settled(@study, @kva, before, time)
+  }
 }
 
 pub fn Substation.pass_minute(edit self) {
@@ -105,8 +176,14 @@ pub fn Substation.pass_minute(edit self) {
 
 // Returns the heat at each time from the start until now, inclusive.
 pub fn Substation.history(self) -> List<Heat> {
+  claim result.size == @now + 1
+  claim every time, heat in result { identical(heat, heat_at(@study, @kva, time)) }
+
   var heats: List<Heat> = [starting_heat(@study)]
   for minute in 0..@now {
+    invariant heats.size == minute + 1
+    invariant every time, heat in heats { identical(heat, heat_at(@study, @kva, time)) }
+
     heats.push(@study.transformer.step(heats[minute], @kva[minute], @study.air[minute]))
   }
 
