@@ -1,6 +1,6 @@
 // What a restoration did to the transformer and to the customers.
 import ./study { Study }
-import ./substation { Substation }
+import ./substation { Substation, heat_at }
 import ./thermal { Heat }
 
 pub data Peak { celsius: F64, minute: Size }
@@ -21,6 +21,17 @@ pub data Outcome {
 pub data Overflow {}
 
 pub fn Outcome.of(station: Substation) -> Outcome {
+  claim if succeeds {
+    every time in 0..=station.now {
+      result.overheated_at.has(time)
+        == not station.study.limit.allows(heat_at(station.study, station.kva, time))
+    }
+  }
+
+  claim if succeeds {
+    every it in result.interruptions { is_counted_exactly(station, it) }
+  }
+
   study = station.study
   heats = station.history()
   life_used_minutes = life_used(study, heats)
@@ -45,6 +56,9 @@ fn life_used(study: Study, heats: [Heat]) -> F64 {
 
 // Returns the highest temperature, and when it's first reached.
 fn peak(temperatures: [F64]) -> Peak {
+  claim result.minute < temperatures.size and identical(result.celsius, temperatures[result.minute])
+  claim not temperatures.any(celsius => celsius > result.celsius)
+
   var highest = Peak { celsius: temperatures[0], minute: 0 }
   for minute, celsius in temperatures {
     if celsius > highest.celsius { highest = Peak { celsius, minute } }
@@ -54,6 +68,8 @@ fn peak(temperatures: [F64]) -> Peak {
 }
 
 fn overheated_at(study: Study, heats: [Heat]) -> List<Size> {
+  claim every time in 0..heats.size { result.has(time) == not study.limit.allows(heats[time]) }
+
   var times = List<Size>()
   for minute, heat in heats {
     if not study.limit.allows(heat) { times.push(minute) }
@@ -62,7 +78,16 @@ fn overheated_at(study: Study, heats: [Heat]) -> List<Size> {
   times
 }
 
+// The extra minutes are those in which the feeder was off and no outage of its own was scheduled.
+spec fn is_counted_exactly(station: Substation, it: Interruption) -> Bool {
+  it.feeder < station.study.feeders.size
+    and it.extra_minutes == range_list(it.off_at, it.on_at else station.now)
+      .count(minute => not station.study.feeders[it.feeder].is_scheduled_off(minute))
+}
+
 fn interruptions(station: Substation) -> List<Interruption> {
+  claim every it in result { is_counted_exactly(station, it) }
+
   var all = station.reconnections.map(it => interruption(station, it.feeder, it.off_at, it.on_at))
   for feeder in 0..station.study.feeders.size {
     off_at = station.off_at(feeder)

@@ -4,6 +4,11 @@ import ./substation { Substation, stays_under_limit }
 
 // Reconnects each feeder in the minute that its outage ends, however hot the transformer gets.
 pub fn all_at_once(study: Study) -> Substation {
+  claim identical(result.study, study) and result.now == study.minutes
+  claim before Substation.pass_minute(at) {
+    every feeder in 0..at.study.feeders.size { not at.is_waiting(feeder) }
+  }
+
   var station = Substation.new(study)
   while station.now < study.minutes {
     for feeder in 0..study.feeders.size {
@@ -22,6 +27,10 @@ pub fn staged(study: Study) -> Substation {
 
   // This is about the loads of the finished timetable, so no later reconnection spoils it.
   claim every it in result.reconnections { stays_under_limit(study, result.kva, it.on_at) }
+  claim before Substation.reconnect(at, feeder) { is_first_in_line(at, feeder) }
+
+  // Nobody is kept waiting for a minute in which their feeder fits.
+  claim before Substation.pass_minute(at) { nobody_is_ready(at) }
 
   var station = Substation.new(study)
   while station.now < study.minutes {
@@ -48,12 +57,32 @@ spec fn is_ready(station: Substation, feeder: Size) -> Bool {
     and stays_under_limit(station.study, station.kva_with(feeder), station.now)
 }
 
+spec fn nobody_is_ready(station: Substation) -> Bool {
+  every feeder in 0..station.study.feeders.size { not is_ready(station, feeder) }
+}
+
+// No feeder that's ready is essential when this one isn't, or is of its kind and off for longer.
+spec fn is_first_in_line(station: Substation, chosen: Size) -> Bool {
+  feeders = station.study.feeders
+  chosen < feeders.size and is_ready(station, chosen) and every other in 0..feeders.size {
+    if is_ready(station, other) {
+      if feeders[other].is_essential == feeders[chosen].is_essential {
+        station.off_at(chosen) <= station.off_at(other)
+      } else {
+        feeders[chosen].is_essential
+      }
+    }
+  }
+}
+
 // Returns the feeder to reconnect now, if any fits. A tie goes to the one that's listed first.
 fn next_feeder(station: Substation) -> Size? {
   proved require station.now < station.study.minutes
 
   claim if result is some(chosen) {
-    chosen < station.study.feeders.size and is_ready(station, chosen)
+    is_first_in_line(station, chosen)
+  } else {
+    nobody_is_ready(station)
   }
 
   var best: Size? = none

@@ -28,6 +28,8 @@ pub data Study {
 pub fn Feeder.normal_kva(self, minute: Size) -> F64 { @daily_kva[minute % minutes_per_day] }
 
 pub fn Feeder.is_scheduled_off(self, minute: Int) -> Bool {
+  claim result == not every outage in @outages { minute < outage.start or minute >= outage.end }
+
   @outages.any(outage => outage.start <= minute < outage.end)
 }
 

@@ -78,8 +78,8 @@ pub Limit is Json {
 
 // A temperature that's exactly at the limit isn't under it, and nor is one that has overflowed.
 pub fn Limit.allows(self, heat: Heat) -> Bool {
-  claim if result { heat.winding() < @winding }
-  claim if result and @oil is some(oil) { heat.oil < oil }
+  claim result
+    == (heat.winding() < @winding and if @oil is some(oil) { heat.oil < oil } else { true })
 
   if @oil is some(oil) and not (heat.oil < oil) { return false }
   heat.winding() < @winding
