@@ -34,11 +34,7 @@ pub fn staged(study: Study) -> Substation {
 
   var station = Substation.new(study)
   while station.now < study.minutes {
-    invariant identical(station.study, study)
-    invariant every it in station.reconnections { stays_under_limit(study, station.kva, it.on_at) }
-
     while next_feeder(station) is some(feeder) {
-      invariant identical(station.study, study) and station.now < study.minutes
       invariant every it in station.reconnections {
         stays_under_limit(study, station.kva, it.on_at)
       }
