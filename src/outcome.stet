@@ -32,6 +32,20 @@ pub fn Outcome.of(station: Substation) -> Outcome {
     every it in result.interruptions { is_counted_exactly(station, it) }
   }
 
+  // The peaks are never passed, and are reached at the times that they give.
+  claim if succeeds {
+    every time in 0..=station.now {
+      heat = heat_at(station.study, station.kva, time)
+      not (heat.winding() > result.winding_peak.celsius or heat.oil > result.oil_peak.celsius)
+    }
+  }
+
+  claim if succeeds {
+    winding = heat_at(station.study, station.kva, result.winding_peak.minute).winding()
+    oil = heat_at(station.study, station.kva, result.oil_peak.minute).oil
+    identical(result.winding_peak.celsius, winding) and identical(result.oil_peak.celsius, oil)
+  }
+
   study = station.study
   heats = station.history()
   life_used_minutes = life_used(study, heats)
