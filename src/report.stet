@@ -115,7 +115,15 @@ fn verdict(study: Study, staged: Outcome) -> Text {
     text.add("A look-ahead counted on a later cut. If a cut is late or canceled, plan again.\n")
   }
 
+  if staged.interruptions.any(it => looked_ahead_past_the_end(study, it)) {
+    text.add("The study ends during a look-ahead, so the peaks and aging may miss some surge.\n")
+  }
+
   text
+}
+
+fn looked_ahead_past_the_end(study: Study, ended: Interruption) -> Bool {
+  ended.on_at is some(on_at) and on_at + study.look_ahead > study.minutes
 }
 
 fn looked_ahead_to_a_cut(study: Study, staged: Outcome, ended: Interruption) -> Bool {

@@ -62,6 +62,12 @@ test "overheating gets a warning" {
   expect report.lines().any(line => line.words().list().join(" ").ends_with("the limit 600 600"))
 }
 
+test "a study that ends too soon after a reconnection says so" {
+  end = each(480, 481)
+  report = report_for([feeder("A", 100.0, [(400, end)])])
+  expect report.contains("The study ends during a look-ahead") == (end == 481)
+}
+
 test "a temperature is rounded down" {
   expect [119.99, 120.0, 0.0, -0.01].map(celsius => degrees(celsius))
     == ["119.9", "120.0", "0.0", "-0.1"]
