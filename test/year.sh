@@ -1,0 +1,59 @@
+#!/bin/sh
+# Runs a year of load shedding through the built program: 20 feeders, and 1,008 outages.
+set -eu
+
+feeders() {
+  for number in $(seq 20); do
+    echo "{\"name\": \"F$number\", \"rebound\": \"homes\", \"load_kva\": [20, 40, 28, 50]}"
+  done | paste -sd, -
+}
+
+outages() {
+  for month in $(seq -w 12); do
+    for day in $(seq -w 28); do
+      for hours in 02-04 10-12 16-18; do
+        date=2027-$month-$day
+        echo "{\"from\": \"$date ${hours%-*}:00\", \"until\": \"$date ${hours#*-}:30\"}"
+      done
+    done
+  done | paste -sd, -
+}
+
+cat > year.json <<END
+{
+  "from": "2027-01-01 00:00", "until": "2028-01-01 00:00",
+  "transformer": {
+    "rated_kva": 1000, "oil_rise": 52, "winding_rise": 26, "loss_ratio": 6,
+    "oil_exponent": 0.8, "winding_exponent": 1.3, "oil_minutes": 210, "winding_minutes": 10,
+    "k11": 0.5, "k21": 2, "k22": 2, "paper": "upgraded"
+  },
+  "limit": {"winding_celsius": 120},
+  "air": [
+    {"at": "2027-01-01 00:00", "celsius": 28},
+    {"at": "2027-07-01 00:00", "celsius": 10},
+    {"at": "2028-01-02 00:00", "celsius": 28}
+  ],
+  "rebounds": {
+    "homes": {
+      "growth": [{"outage_minutes": 120, "peak_factor": 2, "hold_minutes": 20}],
+      "decay_minutes": 30
+    }
+  },
+  "feeders": [$(feeders)],
+  "outages": [$(outages)]
+}
+END
+
+"$PROGRAM" year.json > out
+
+# Every feeder comes back after every outage, and only reconnecting all at once overheats.
+test "$(grep -c '  on  ' out)" = 20160
+grep -Eq '^Minutes at or over the limit +0 +[1-9][0-9]*$' out
+
+# Each outage is 150 minutes long, so a row's extra minutes are the rest of its time off, and a
+# feeder's rows add up to its total.
+awk '
+  $3 == "on" { if ($8 != $7 - 150) wrong = 1; extra[$4] += $8 }
+  $2 == "no" { if ($3 != extra[$1]) wrong = 1; total += $3 }
+  END { exit wrong || total == 0 }
+' out
