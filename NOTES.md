@@ -21,3 +21,25 @@
 6. The peaks and the insulation life that I'm shown are those of the timetable that I'm shown, and
    reconnecting everything at once is worked out in the same way.
 7. If the timetable overheats the transformer anyway, or leaves a feeder off, I'm told.
+
+## Other rules
+- "Under the limit" is strict, and includes the moment of reconnection. Temperatures are checked at
+  whole minutes, and are printed rounded down to a tenth of a degree.
+- If two feeders are equal in priority, the one that's listed first goes first.
+- Several feeders may be reconnected in the same minute. Each one's look-ahead includes those before.
+- A feeder that never fits stays off, even an essential one. Its extra outage runs to the study's end.
+- A feeder's outages that touch or overlap are one outage. One that's still waiting when its next
+  outage starts has been off since the first.
+- An outage has to start within the study, and end before the study does.
+- The surge goes by the whole time off, so waiting makes it larger. It grows from nothing to the first
+  point of `growth`, and doesn't grow past the last.
+- If a feeder is cut again before its surge has decayed, the share of the surge that's left carries
+  that share of the earlier outage into the next surge.
+- At the start, the transformer has settled at the normal load and the air of that minute.
+- The transformer stays energized when every feeder is off, so its core still warms the oil.
+- Feeders' kVA are simply added, as if they all had the same power factor.
+- With `k21` above 1, the standard's equations put the winding a few degrees below the oil for a while
+  after the load drops. The report shows that as it is.
+- The report says so if the study ends during a reconnection's look-ahead, since the peaks and the
+  aging only cover the study. That doesn't change the exit code.
+- Every day has 1,440 minutes, since South Africa has no clock changes.
