@@ -71,7 +71,7 @@ Air, loads and rebounds follow straight lines between the values that are given.
 These are proved for every study, about the loads and temperatures that the program works out:
 - From each reconnection to the end of its look-ahead, the finished timetable keeps the transformer
   under its limit, whatever is reconnected later.
-- No feeder is reconnected while another that's waiting and fits has a better claim, by being
+- No feeder is reconnected while another that's waiting and fits has priority over it, by being
   essential or, failing that, by being off longer.
 - No minute passes with a feeder waiting that fits. In the comparison, none passes with any waiting.
 - No feeder is reconnected during one of its scheduled outages.
