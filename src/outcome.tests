@@ -1,5 +1,6 @@
 import ./restoration
 import ./samples { feeder, study_of }
+import ./thermal { Transformer }
 
 test "ten hours at 100 °C use a little more than ten hours of life" {
   outcome = Outcome.of(restoration.staged(study_of([feeder("A", 1000.0, [])])))
@@ -7,6 +8,12 @@ test "ten hours at 100 °C use a little more than ten hours of life" {
   expect outcome.winding_peak.celsius.is_near(100.0, 1e-9)
   expect outcome.oil_peak.celsius.is_near(65.0, 1e-9)
   expect outcome.life_used_minutes.is_near(600.0 * 2.0.cbrt(), 1e-6)
+}
+
+test "upgraded paper uses about a third of that" {
+  transformer = Transformer { ..samples.transformer, paper: :upgraded }
+  study = Study { ..study_of([feeder("A", 1000.0, [])]), transformer }
+  expect Outcome.of(restoration.staged(study)).life_used_minutes.is_near(209.966, 0.001)
 }
 
 test "staging trades extra outage for a lower peak and less aging" {

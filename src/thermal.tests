@@ -31,6 +31,39 @@ test "stepping follows the closed form for a sudden load" {
   }
 }
 
+// The sample's k21 equals its k22, and its oil's time constant equals its flow's. Here no two
+// constants are alike, so none can stand in for another.
+const unalike = Transformer {
+  rated_kva: 800.0,
+  oil_rise: 50.0,
+  winding_rise: 22.0,
+  loss_ratio: 5.0,
+  oil_exponent: 0.9,
+  winding_exponent: 1.6,
+  oil_minutes: 180.0,
+  winding_minutes: 4.0,
+  k11: 0.7,
+  k21: 1.45,
+  k22: 3.0,
+  paper: :upgraded,
+}
+
+test "each constant has its own part in where an overload settles" {
+  heat = unalike.settled(1200.0, 25.0)
+  expect heat.oil.is_near(120.051, 0.001)
+  expect heat.winding_heating.is_near(61.029, 0.001)
+  expect heat.flow_cooling.is_near(18.940, 0.001)
+}
+
+// The figures come from a separate integration of the differential equations, in steps of 3 ms.
+test "each constant has its own part in how quickly it gets there" {
+  (minutes, oil, winding) =
+    each((1, 31.389, 42.425), (10, 37.501, 70.908), (60, 64.540, 112.055), (240, 106.748, 149.124))
+  var heat = unalike.settled(400.0, 10.0)
+  for _ in 0..minutes { heat = unalike.step(heat, 1200.0, 25.0) }
+  expect heat.oil.is_near(oil, 0.001) and heat.winding().is_near(winding, 0.001)
+}
+
 test "a time constant under a minute doesn't oscillate" {
   quick = Transformer { ..transformer, oil_minutes: 0.2, winding_minutes: 0.1, k21: 1.0 }
   var heat = quick.settled(0.0, 20.0)
