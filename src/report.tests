@@ -68,6 +68,33 @@ test "a study that ends too soon after a reconnection says so" {
   expect report.contains("The study ends during a look-ahead") == (end == 481)
 }
 
+// A is reconnected at minute 60, so the last minute of its look-ahead is 179.
+test "a cut is noted if it starts in a look-ahead, and not before or after" {
+  cut_at = each(59, 60, 61, 179, 180, 299)
+  report = report_for([feeder("A", 10.0, [(0, 60)]), feeder("B", 10.0, [(cut_at, 400)])])
+  expect report.contains("A look-ahead counted on a later cut") == (60 <= cut_at <= 179)
+}
+
+// From `start` on, the feeder's load is too large to carry for even a minute.
+fn too_heavy_from(start: Size, light: Feeder) -> Feeder {
+  daily_kva = List.filled_by(1440, at => if at < start { light.daily_kva[at] } else { 9000.0 })
+  Feeder { ..light, daily_kva }
+}
+
+test "a feeder's own next cut is noted, even if it never comes back from it" {
+  heavy = too_heavy_from(200, feeder("A", 10.0, [(0, 60), (100, 200)]))
+  expect report_for([heavy]).ends_with(
+    "A is still off when the study ends, at 1970-01-01 10:00.\n"
+      + "A look-ahead counted on a later cut. If a cut is late or canceled, plan again.\n"
+  )
+}
+
+test "no look-ahead counts on the cut of a feeder that's already off" {
+  held = too_heavy_from(50, feeder("B", 10.0, [(0, 50), (100, 200)]))
+  report = report_for([feeder("A", 10.0, [(0, 60)]), held])
+  expect report.contains("B is still off") and not report.contains("A look-ahead counted")
+}
+
 test "a temperature is rounded down" {
   expect [119.99, 120.0, 0.0, -0.01].map(celsius => degrees(celsius))
     == ["119.9", "120.0", "0.0", "-0.1"]
