@@ -1,20 +1,68 @@
 // A slow, plain model of the whole program, to compare it with on generated studies. It keeps a
 // breaker for each feeder, and looks ahead by running a copy of itself. It calls none of the code.
 import ./outcome { Outcome }
+import ./rebound { Growth, Rebound }
 import ./restoration
 import ./samples
 import ./study { Feeder, Outage, Study }
-import ./thermal { Limit }
+import ./thermal { Limit, Paper, Transformer }
 
 const study_minutes = 200
 
 type Tens = Int where 0 <= it <= 12
 type Load = Int where 0 <= it <= 9
+type Notch = Int where 0 <= it <= 3
 
 // Times are in tens of minutes, so that outages often touch, overlap and tie.
 data DrawnOutage { start: Tens, length: Tens }
-data DrawnFeeder { is_essential: Bool, load: Load, outages: [DrawnOutage?; 2] }
-data Drawn { feeders: [DrawnFeeder?; 4], look_ahead: Tens, limit: Tens, oil_limit: Tens? }
+data DrawnGrowth { gap: Tens, peak: Notch, hold: Notch }
+data DrawnRebound { first: DrawnGrowth, later: [DrawnGrowth?; 2], decay: Notch }
+data DrawnTransformer { notches: [Notch; 11], paper: Paper }
+
+// Where no rebound or transformer is drawn, the sample's is used.
+data DrawnFeeder {
+  is_essential: Bool,
+  load: Load,
+  outages: [DrawnOutage?; 2],
+  rebound: DrawnRebound? = none,
+}
+
+data Drawn {
+  feeders: [DrawnFeeder?; 4],
+  look_ahead: Tens,
+  limit: Tens,
+  oil_limit: Tens?,
+  transformer: DrawnTransformer? = none,
+}
+
+fn DrawnRebound.rebound(self) -> Rebound {
+  var growth = List<Growth>(), outage_minutes = 0.0
+  for point in [@first] + @later.filter_map(it => it) {
+    outage_minutes += 5.0 + 10.0 * F64(point.gap)
+    peak_factor = [1.7, 2.6, 1.0, 2.1][point.peak]
+    growth.push(Growth { outage_minutes, peak_factor, hold_minutes: 12.5 * F64(point.hold) })
+  }
+
+  Rebound { growth, decay_minutes: [17.0, 45.0, 4.0, 0.5][@decay] }
+}
+
+// Small numbers are drawn most often, so the first choices are the ones that are least alike.
+fn DrawnTransformer.transformer(self) -> Transformer {
+  Transformer {
+    rated_kva: [800.0, 630.0, 1000.0, 1250.0][@notches[0]],
+    oil_rise: [50.0, 38.0, 55.0, 45.0][@notches[1]],
+    winding_rise: [22.0, 29.0, 17.0, 35.0][@notches[2]],
+    loss_ratio: [5.0, 6.5, 11.0, 8.0][@notches[3]],
+    oil_exponent: [0.9, 0.75, 1.0, 0.8][@notches[4]],
+    winding_exponent: [1.6, 1.2, 2.0, 1.3][@notches[5]],
+    oil_minutes: [180.0, 90.0, 210.0, 20.0][@notches[6]],
+    winding_minutes: [4.0, 10.0, 7.0, 0.4][@notches[7]],
+    k11: [0.7, 1.1, 1.0, 0.5][@notches[8]],
+    k21: [1.45, 2.3, 1.0, 2.0][@notches[9]],
+    k22: [3.0, 1.8, 1.0, 2.0][@notches[10]],
+    paper: @paper,
+  }
+}
 
 fn normal_kva(load: Load, minute: Int) -> F64 { F64(load) * (40.0 + F64(minute % 170) / 10.0) }
 fn air_at(minute: Int) -> F64 { 15.0 + F64(minute) / 20.0 }
@@ -25,6 +73,7 @@ fn Drawn.study(self) -> Study {
     ..samples.study_of([]),
     minutes: study_minutes,
     look_ahead,
+    transformer: @transformer.map(it => it.transformer()) else samples.transformer,
     limit: Limit {
       winding: 70.0 + 5.0 * F64(@limit),
       oil: @oil_limit.map(tens => 45.0 + 3.0 * F64(tens)),
@@ -34,7 +83,7 @@ fn Drawn.study(self) -> Study {
       name: "",
       is_essential: feeder.is_essential,
       daily_kva: List.filled_by(1440, minute => normal_kva(feeder.load, minute)),
-      rebound: samples.homes,
+      rebound: feeder.rebound.map(it => it.rebound()) else samples.homes,
       outages: feeder.outages
         .filter_map(it => it)
         .map(it => Outage { start: 10 * it.start, end: 10 * it.start + 10 + 5 * it.length }),
@@ -51,22 +100,53 @@ data Breaker {
 
 data Model { now: Int, oil: F64, fast: F64, slow: F64, breakers: List<Breaker> }
 
-// The peak factor of `samples.homes`, and the share of its surge that's left.
-fn Breaker.surge(self) -> (F64, F64) {
-  short = min(@cold, 60.0)
-  long = min(@cold, 180.0) - short
-  hold = short / 6.0 + long / 6.0
-  (1.0 + short / 60.0 + long / 240.0, min(1.0, ((hold - F64(@minutes)) / 20.0).exp()))
+// Returns the surge's peak factor, and the share of it that's left. Each point of growth adds a
+// ramp.
+fn Breaker.surge(self, rebound: Rebound) -> (F64, F64) {
+  var peak = 1.0, hold = 0.0
+  var last_minutes = 0.0, last_peak = 1.0, last_hold = 0.0
+  for point in rebound.growth {
+    ramp = (@cold - last_minutes) / (point.outage_minutes - last_minutes)
+    peak += ramp.clamp(0.0, 1.0) * (point.peak_factor - last_peak)
+    hold += ramp.clamp(0.0, 1.0) * (point.hold_minutes - last_hold)
+    last_minutes = point.outage_minutes
+    last_peak = point.peak_factor
+    last_hold = point.hold_minutes
+  }
+
+  (peak, min(1.0, ((hold - F64(@minutes)) / rebound.decay_minutes).exp()))
 }
 
-// The rises of the oil and the winding of `samples.transformer` under a steady load.
-fn rises(kva: F64) -> (F64, F64) {
-  k = kva / 1000.0
-  (45.0 * ((1.0 + 8.0 * k * k) / 9.0).pow(0.8), 35.0 * k.pow(1.3))
+// The rises of the oil and the winding under a steady load.
+fn rises(unit: Transformer, kva: F64) -> (F64, F64) {
+  k = kva / unit.rated_kva
+  losses = (k * k * unit.loss_ratio + 1.0) / (unit.loss_ratio + 1.0)
+  (unit.oil_rise * losses.pow(unit.oil_exponent), unit.winding_rise * k.pow(unit.winding_exponent))
+}
+
+// The share of the way to its goal that a lag covers in a minute.
+fn lag(time_constant: F64) -> F64 { 1.0 - (-1.0 / time_constant).exp() }
+
+fn aging(paper: Paper, winding: F64) -> F64 {
+  match paper {
+    :kraft => 2.0.pow((winding - 98.0) / 6.0)
+    :upgraded => (15_000.0 * (winding - 110.0) / (383.0 * (winding + 273.0))).exp()
+  }
 }
 
 fn is_scheduled(feeder: Feeder, minute: Int) -> Bool {
   feeder.outages.any(outage => minute >= outage.start and minute < outage.end)
+}
+
+fn Model.new(study: Study) -> Model {
+  (oil_rise, rise) = rises(study.transformer, study.feeders.sum(feeder => feeder.daily_kva[0]))
+  Model {
+    now: 0,
+    oil: air_at(0) + oil_rise,
+    fast: study.transformer.k21 * rise,
+    slow: (study.transformer.k21 - 1.0) * rise,
+    breakers: List.filled(study.feeders.size, Breaker {}),
+  }
 }
 
 fn Model.winding(self) -> F64 { @oil + @fast - @slow }
@@ -83,7 +163,7 @@ fn Model.cut(edit self, study: Study) {
         ..breaker,
         is_on: false,
         minutes: 0,
-        cold: breaker.cold * breaker.surge().1,
+        cold: breaker.cold * breaker.surge(feeder.rebound).1,
       }
     }
   }
@@ -104,7 +184,7 @@ fn Model.tick(edit self, study: Study) {
   for i, feeder in study.feeders {
     edit breaker = @breakers[i]
     if breaker.is_on {
-      (peak, share) = breaker.surge()
+      (peak, share) = breaker.surge(feeder.rebound)
       kva += feeder.daily_kva[@now] * (1.0 + (peak - 1.0) * share)
     } else if not is_scheduled(feeder, @now) {
       breaker.extra += 1
@@ -113,10 +193,11 @@ fn Model.tick(edit self, study: Study) {
     breaker.minutes += 1
   }
 
-  (oil_rise, winding_rise) = rises(kva)
-  @oil += (air_at(@now) + oil_rise - @oil) * (1.0 - (-1.0 / 75.0).exp())
-  @fast += (2.0 * winding_rise - @fast) * (1.0 - (-1.0 / 14.0).exp())
-  @slow += (winding_rise - @slow) * (1.0 - (-1.0 / 75.0).exp())
+  unit = study.transformer
+  (oil_rise, rise) = rises(unit, kva)
+  @oil += (air_at(@now) + oil_rise - @oil) * lag(unit.k11 * unit.oil_minutes)
+  @fast += (unit.k21 * rise - @fast) * lag(unit.k22 * unit.winding_minutes)
+  @slow += ((unit.k21 - 1.0) * rise - @slow) * lag(unit.oil_minutes / unit.k22)
   @now += 1
   @cut(study)
 }
@@ -150,9 +231,7 @@ fn check_against_model(study: Study, is_staged: Bool) {
   station = if is_staged { restoration.staged(study) } else { restoration.all_at_once(study) }
   actual = Outcome.of(station)
 
-  (oil_rise, rise) = rises(study.feeders.sum(feeder => feeder.daily_kva[0]))
-  breakers = List.filled(study.feeders.size, Breaker {})
-  var model = Model { now: 0, oil: air_at(0) + oil_rise, fast: 2.0 * rise, slow: rise, breakers }
+  var model = Model.new(study)
   var order = List<(Int, Int, Int)>(), hot_times = List<Int>()
   var winding_peak = model.winding(), oil_peak = model.oil, life = 0.0
   if not model.is_cool(study) { hot_times.push(0) }
@@ -167,7 +246,7 @@ fn check_against_model(study: Study, is_staged: Bool) {
     expect actual.heats[model.now].winding().is_near(model.winding(), 1e-6)
     winding_peak = max(winding_peak, model.winding())
     oil_peak = max(oil_peak, model.oil)
-    life += 2.0.pow((model.winding() - 98.0) / 6.0)
+    life += aging(study.transformer.paper, model.winding())
     if not model.is_cool(study) { hot_times.push(model.now) }
   }
 
@@ -201,16 +280,23 @@ test "the timetable matches the model's when the limit is tight" {
     DrawnOutage { start: 1, length: 8 },
     DrawnOutage { start: 9, length: 2 },
   ]
+  rebound = each<DrawnRebound?>(none, DrawnRebound {
+    first: DrawnGrowth { gap: 2, peak: 0, hold: 1 },
+    later: [DrawnGrowth { gap: 8, peak: 1, hold: 3 }, none],
+    decay: 1,
+  })
+
   drawn = Drawn {
     feeders: [
       DrawnFeeder { is_essential: false, load: 7, outages: cut_once },
-      DrawnFeeder { is_essential: false, load: 6, outages: cut_twice },
+      DrawnFeeder { is_essential: false, load: 6, outages: cut_twice, rebound },
       DrawnFeeder { is_essential: true, load: 5, outages: cut_once },
       none,
     ],
     look_ahead: each(0, 1, 3, 12),
     limit: each(0..13),
     oil_limit: none,
+    transformer: each(none, DrawnTransformer { notches: [0; 11], paper: :upgraded }),
   }
 
   check_against_model(drawn.study(), is_staged: true)
