@@ -57,15 +57,18 @@ spec fn nobody_is_ready(station: Substation) -> Bool {
   every feeder in 0..station.study.feeders.size { not is_ready(station, feeder) }
 }
 
-// No feeder that's ready is essential when this one isn't, or is of its kind and off for longer.
+// Of the feeders that are ready, this one comes first: by being essential, or else by being off for
+// longer, or else by being listed earlier.
 spec fn is_first_in_line(station: Substation, chosen: Size) -> Bool {
   feeders = station.study.feeders
   chosen < feeders.size and is_ready(station, chosen) and every other in 0..feeders.size {
     if is_ready(station, other) {
-      if feeders[other].is_essential == feeders[chosen].is_essential {
-        station.off_at(chosen) <= station.off_at(other)
-      } else {
+      if feeders[other].is_essential != feeders[chosen].is_essential {
         feeders[chosen].is_essential
+      } else if station.off_at(other) != station.off_at(chosen) {
+        station.off_at(chosen) < station.off_at(other)
+      } else {
+        chosen <= other
       }
     }
   }
