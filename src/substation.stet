@@ -3,12 +3,10 @@
 import ./rebound { Surge }
 import ./study { Feeder, Study }
 import ./thermal { Heat }
+import ./timetable { Reconnection, closings, is_on, lasts }
 
 // A stretch of time in which a feeder is on. It lasts until the feeder's next scheduled cut.
 data Supply { on_at: Size, off_at: Size, surge: Surge }
-
-// A feeder, by its place in the study, that went off and was brought back.
-pub data Reconnection { feeder: Size, off_at: Size, on_at: Size }
 
 pub type Substation {
   pub readonly study: read Study,
@@ -22,13 +20,34 @@ pub type Substation {
 }
   claim @now <= @study.minutes and @kva.size == @study.air.size
   claim @supplies.size == @study.feeders.size
+  claim every supply in @supplies { supply.off_at <= @kva.size }
   claim identical(@heat, heat_at(@study, @kva, @now))
   // No feeder is reconnected during one of its scheduled outages.
   claim every it in @reconnections {
     it.feeder < @study.feeders.size
       and it.off_at <= it.on_at <= @now
+      and it.on_at < @study.minutes
       and not @study.feeders[it.feeder].is_scheduled_off(it.on_at)
   }
+  claim every feeder, supply in @supplies {
+    every minute in 0..@kva.size {
+      is_accounted_for(@study, @reconnections, feeder, supply.off_at, minute)
+    }
+  }
+
+// Exactly one of these is so in this minute, and only once: the feeder is on, it's off until one of
+// its reconnections, or it has gone off for the last time, which is at `off_at`.
+spec fn is_accounted_for(
+  study: Study,
+  reconnections: [Reconnection],
+  feeder: Size,
+  off_at: Size,
+  minute: Size,
+) -> Bool {
+  closings(study, reconnections, feeder, minute)
+      + reconnections.count(it => it.feeder == feeder and it.off_at <= minute < it.on_at)
+    == if minute < off_at { 1 } else { 0 }
+}
 
 // The transformer's heat at `time`, if it has carried these loads since the study's start.
 pub spec fn heat_at(study: Study, kva: [F64], time: Int) -> Heat {
@@ -56,7 +75,13 @@ pub fn Substation.new(study: Study) -> Substation {
   claim identical(result.study, study) and result.now == 0 and result.reconnections.is_empty()
 
   var kva = List.filled(study.air.size, 0.0), supplies = List<Supply>()
-  for feeder in study.feeders {
+  for index, feeder in study.feeders {
+    invariant supplies.size == index and every i, supply in supplies {
+      supply.off_at <= kva.size and every minute in 0..kva.size {
+        lasts(study.feeders[i], 0, minute) == (minute < supply.off_at)
+      }
+    }
+
     supply = Supply {
       on_at: 0,
       off_at: feeder.next_cut(0, study.air.size),
@@ -98,10 +123,21 @@ fn add_demand(edit kva: [F64], feeder: Feeder, supply: Supply) {
 }
 
 // Returns when the feeder went off, or if it's on, when it will.
-pub fn Substation.off_at(self, feeder: Size) -> Size { @supplies[feeder].off_at }
+pub fn Substation.off_at(self, feeder: Size) -> Size {
+  claim every minute in result..@kva.size { not is_on(@study, @reconnections, feeder, minute) }
+  claim result == 0 or is_on(@study, @reconnections, feeder, result - 1)
+
+  @supplies[feeder].off_at
+}
 
 // A feeder is waiting if it's off, and the schedule doesn't say that it has to be.
 pub fn Substation.is_waiting(self, feeder: Size) -> Bool {
+  claim if @now < @study.minutes {
+    result
+      == not (is_on(@study, @reconnections, feeder, @now)
+        or @study.feeders[feeder].is_scheduled_off(@now))
+  }
+
   @off_at(feeder) <= @now and not @study.feeders[feeder].is_scheduled_off(@now)
 }
 
@@ -146,7 +182,7 @@ pub fn Substation.fits(self, feeder: Size) -> Bool {
 }
 
 pub fn Substation.reconnect(edit self, feeder: Size) {
-  proved require feeder < @study.feeders.size, @is_waiting(feeder)
+  proved require @now < @study.minutes, feeder < @study.feeders.size, @is_waiting(feeder)
 
   claim identical(@kva, (old self).kva_with(feeder))
   claim @reconnections
@@ -156,6 +192,10 @@ pub fn Substation.reconnect(edit self, feeder: Size) {
   }
 
   supply = @next_supply(feeder)
+  prove every minute in 0..@kva.size {
+    lasts(@study.feeders[feeder], @now, minute) == (@now <= minute < supply.off_at)
+  }
+
   @reconnections.push(Reconnection { feeder, off_at: @off_at(feeder), on_at: @now })
   add_demand(edit @kva, @study.feeders[feeder], supply)
   @supplies[feeder] = supply
