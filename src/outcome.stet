@@ -2,6 +2,7 @@
 import ./study { Study }
 import ./substation { Substation, heat_at }
 import ./thermal { Heat }
+import ./timetable { is_on }
 
 pub data Peak { celsius: F64, minute: Size }
 
@@ -31,6 +32,9 @@ pub fn Outcome.of(station: Substation) -> Outcome {
   claim if succeeds {
     every it in result.interruptions { is_counted_exactly(station, it) }
   }
+
+  claim if succeeds { lists_the_timetable(station, result.interruptions) }
+  claim if succeeds { covers_each_minute_off(station, result.interruptions) }
 
   // The peaks are never passed, and are reached at the times that they give.
   claim if succeeds {
@@ -99,11 +103,51 @@ spec fn is_counted_exactly(station: Substation, it: Interruption) -> Bool {
       .count(minute => not station.study.feeders[it.feeder].is_scheduled_off(minute))
 }
 
+// First come the reconnections, in their order, and then only feeders that are still off.
+spec fn lists_the_timetable(station: Substation, all: [Interruption]) -> Bool {
+  all.size >= station.reconnections.size and every i, it in all {
+    if i < station.reconnections.size {
+      made = station.reconnections[i]
+      it.feeder == made.feeder and it.off_at == made.off_at and it.on_at == some(made.on_at)
+    } else {
+      it.on_at is none and it.off_at < station.now
+    }
+  }
+}
+
+spec fn Interruption.covers(self, feeder: Size, minute: Size) -> Bool {
+  @feeder == feeder
+    and @off_at <= minute
+    and if @on_at is some(on_at) { minute < on_at } else { true }
+}
+
+// A minute for which a feeder is off is in exactly one interruption, and any other is in none.
+spec fn covers_each_minute_off(station: Substation, all: [Interruption]) -> Bool {
+  every feeder in 0..station.study.feeders.size {
+    every minute in 0..station.now {
+      all.count(it => it.covers(feeder, minute))
+        == if is_on(station.study, station.reconnections, feeder, minute) { 0 } else { 1 }
+    }
+  }
+}
+
 fn interruptions(station: Substation) -> List<Interruption> {
   claim every it in result { is_counted_exactly(station, it) }
+  claim lists_the_timetable(station, result)
+  claim covers_each_minute_off(station, result)
 
   var all = station.reconnections.map(it => interruption(station, it.feeder, it.off_at, it.on_at))
   for feeder in 0..station.study.feeders.size {
+    invariant lists_the_timetable(station, all)
+    invariant every other in 0..station.study.feeders.size {
+      every minute in 0..station.now {
+        all.count(it => it.covers(other, minute))
+          == station.reconnections.count(
+            it => it.feeder == other and it.off_at <= minute < it.on_at
+          ) + if other < feeder and station.off_at(other) <= minute { 1 } else { 0 }
+      }
+    }
+
     off_at = station.off_at(feeder)
     if off_at < station.now { all.push(interruption(station, feeder, off_at, none)) }
   }
