@@ -1,8 +1,10 @@
 // What a restoration did to the transformer and to the customers.
+part proofs/outcome
+
 import ./study { Study }
 import ./substation { Substation, heat_at }
 import ./thermal { Heat }
-import ./timetable { is_on }
+import ./timetable { extra_outage, is_on }
 
 pub data Peak { celsius: F64, minute: Size }
 
@@ -35,6 +37,15 @@ pub fn Outcome.of(station: Substation) -> Outcome {
 
   claim if succeeds { lists_the_timetable(station, result.interruptions) }
   claim if succeeds { covers_each_minute_off(station, result.interruptions) }
+
+  claim if succeeds {
+    every feeder in 0..station.study.feeders.size {
+      result.extra_minutes(feeder)
+        == extra_outage(station.study, station.reconnections, feeder, station.now)
+    }
+  } by {
+    totals_are_exact(station, result.interruptions)
+  }
 
   // The peaks are never passed, and are reached at the times that they give.
   claim if succeeds {

@@ -20,3 +20,11 @@ pub spec fn closings(study: Study, timetable: [Reconnection], feeder: Size, minu
 pub spec fn is_on(study: Study, timetable: [Reconnection], feeder: Size, minute: Size) -> Bool {
   closings(study, timetable, feeder, minute) > 0
 }
+
+// How many of the minutes before `end` a feeder is off for, outside its scheduled outages.
+pub spec fn extra_outage(study: Study, timetable: [Reconnection], feeder: Size, end: Size) -> Int {
+  if feeder >= study.feeders.size { return 0 }
+  range_list(0, end).count(minute => {
+    not (is_on(study, timetable, feeder, minute) or study.feeders[feeder].is_scheduled_off(minute))
+  })
+}
