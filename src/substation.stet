@@ -3,7 +3,9 @@
 import ./rebound { Surge }
 import ./study { Feeder, Study }
 import ./thermal { Heat }
-import ./timetable { Reconnection, closings, is_on, lasts }
+import ./timetable {
+  Reconnection, closings, is_on, kva_at, last_closed_at, last_surge, lasts, uncut_kva,
+}
 
 // A stretch of time in which a feeder is on. It lasts until the feeder's next scheduled cut.
 data Supply { on_at: Size, off_at: Size, surge: Surge }
@@ -34,6 +36,15 @@ pub type Substation {
       is_accounted_for(@study, @reconnections, feeder, supply.off_at, minute)
     }
   }
+  claim every feeder, supply in @supplies {
+    supply.on_at == last_closed_at(@reconnections, feeder)
+      and identical(
+        supply.surge,
+        last_surge(@study.feeders[feeder].rebound, @reconnections, feeder),
+      )
+  }
+  // The loads are those of the reconnections, and of nothing else.
+  claim every minute, kva in @kva { identical(kva, kva_at(@study, @reconnections, minute)) }
 
 // Exactly one of these is so in this minute, and only once: the feeder is on, it's off until one of
 // its reconnections, or it has gone off for the last time, which is at `off_at`.
@@ -76,6 +87,14 @@ pub fn Substation.new(study: Study) -> Substation {
 
   var kva = List.filled(study.air.size, 0.0), supplies = List<Supply>()
   for index, feeder in study.feeders {
+    invariant every minute, load in kva {
+      identical(load, uncut_kva(study.feeders[..index], minute))
+    }
+
+    invariant every i, supply in supplies {
+      supply.on_at == 0 and identical(supply.surge, study.feeders[i].rebound.after(0.0))
+    }
+
     invariant supplies.size == index and every i, supply in supplies {
       supply.off_at <= kva.size and every minute in 0..kva.size {
         lasts(study.feeders[i], 0, minute) == (minute < supply.off_at)

@@ -1,5 +1,6 @@
 // What a timetable means, worked out from the study and the list of reconnections alone. Claims
 // compare the substation's running records with this, so none of its code may be used here.
+import ./rebound { Rebound, Surge }
 import ./study { Feeder, Study }
 
 // A feeder, by its place in the study, that went off and was brought back.
@@ -27,4 +28,41 @@ pub spec fn extra_outage(study: Study, timetable: [Reconnection], feeder: Size, 
   range_list(0, end).count(minute => {
     not (is_on(study, timetable, feeder, minute) or study.feeders[feeder].is_scheduled_off(minute))
   })
+}
+
+// When a feeder's breaker was last closed.
+pub spec fn last_closed_at(timetable: [Reconnection], feeder: Size) -> Size {
+  last = timetable.last() else return 0
+  if last.feeder == feeder { return last.on_at }
+  last_closed_at(timetable[..timetable.size - 1], feeder)
+}
+
+// The surge that followed. It goes by the whole time off, and by what the supply before hadn't yet
+// made up for when it was cut.
+pub spec fn last_surge(rebound: Rebound, timetable: [Reconnection], feeder: Size) -> Surge {
+  last = timetable.last() else return rebound.after(0.0)
+  earlier = timetable[..timetable.size - 1]
+  surge = last_surge(rebound, earlier, feeder)
+  if last.feeder != feeder { return surge }
+  carried_over = surge.unrecovered_minutes(last.off_at - last_closed_at(earlier, feeder))
+  rebound.after(F64(last.on_at - last.off_at) + carried_over)
+}
+
+// The load in one minute of the feeders that haven't been cut since the start.
+pub spec fn uncut_kva(feeders: [Feeder], minute: Size) -> F64 {
+  last = feeders.last() else return 0.0
+  others = uncut_kva(feeders[..feeders.size - 1], minute)
+  if not lasts(last, 0, minute) { return others }
+  others + last.normal_kva(minute) * last.rebound.after(0.0).factor(minute)
+}
+
+// The transformer's load in one minute: each closing that lasts until then adds its feeder's normal
+// load, times its surge. They're added in the order that they were made, which fixes the rounding.
+pub spec fn kva_at(study: Study, timetable: [Reconnection], minute: Size) -> F64 {
+  last = timetable.last() else return uncut_kva(study.feeders, minute)
+  others = kva_at(study, timetable[..timetable.size - 1], minute)
+  feeder = study.feeders.get(last.feeder) else return others
+  if not lasts(feeder, last.on_at, minute) { return others }
+  surge = last_surge(feeder.rebound, timetable, last.feeder)
+  others + feeder.normal_kva(minute) * surge.factor(minute - last.on_at)
 }
