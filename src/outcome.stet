@@ -47,6 +47,18 @@ pub fn Outcome.of(station: Substation) -> Outcome {
     totals_are_exact(station, result.interruptions)
   }
 
+  claim if succeeds {
+    result.heats.size == station.now + 1 and every time, heat in result.heats {
+      identical(heat, heat_at(station.study, station.kva, time))
+    }
+  }
+
+  claim if succeeds {
+    identical(result.life_used_minutes, life_used_by(station.study, station.kva, station.now))
+  } by {
+    life_adds_up(station.study, station.kva, result.heats)
+  }
+
   // The peaks are never passed, and are reached at the times that they give.
   claim if succeeds {
     every time in 0..=station.now {
@@ -78,7 +90,13 @@ pub fn Outcome.of(station: Substation) -> Outcome {
   }
 }
 
-// Each minute ages the paper at the temperature that it ends with, as in IEC 60076-7.
+// Each minute ages the study's paper at the temperature that it ends with, as in IEC 60076-7.
+spec fn life_used_by(study: Study, kva: [F64], time: Int) -> F64 {
+  if time <= 0 { return 0.0 }
+  rate = study.transformer.paper.aging_rate(heat_at(study, kva, time).winding())
+  life_used_by(study, kva, time - 1) + rate
+}
+
 fn life_used(study: Study, heats: [Heat]) -> F64 {
   heats[1..].sum(heat => study.transformer.paper.aging_rate(heat.winding()))
 }

@@ -1,5 +1,5 @@
-// Why a feeder's interruptions add up to its extra outage. Counting each interruption's minutes is
-// the same as counting each minute's interruptions, and a minute that's off has exactly one.
+// Why an outcome's totals add up. For extra outage, counting each interruption's minutes is the
+// same as counting each minute's interruptions, and a minute that's off has exactly one.
 part of outcome
 
 // The extra minutes that this interruption has cost this feeder before `end`.
@@ -64,4 +64,12 @@ proof fn totals_are_exact(station: Substation, all: [Interruption]) {
 
     adds_up_until(station, all, feeder, station.now)
   }
+}
+
+// Without this, the search for the induction takes about ten seconds.
+proof fn life_adds_up(study: Study, kva: [F64], heats: [Heat]) {
+  require heats.size > 0, every time, heat in heats { identical(heat, heat_at(study, kva, time)) }
+  claim identical(life_used(study, heats), life_used_by(study, kva, heats.size - 1))
+
+  if heats.size > 1 { life_adds_up(study, kva, heats[..heats.size - 1]) }
 }
