@@ -1,6 +1,7 @@
 // The ways of bringing feeders back. Each returns the substation as it is at the study's end.
 import ./study { Study }
 import ./substation { Substation, stays_under_limit }
+import ./timetable { is_on }
 
 // Reconnects each feeder in the minute that its outage ends, however hot the transformer gets.
 pub fn all_at_once(study: Study) -> Substation {
@@ -9,16 +10,37 @@ pub fn all_at_once(study: Study) -> Substation {
     every feeder in 0..at.study.feeders.size { not at.is_waiting(feeder) }
   }
 
+  claim keeps_to_the_schedule(result)
+
   var station = Substation.new(study)
   while station.now < study.minutes {
+    invariant keeps_to_the_schedule(station)
+
     for feeder in 0..study.feeders.size {
+      invariant keeps_to_the_schedule(station)
+      invariant every earlier in 0..feeder { not station.is_waiting(earlier) }
+
       if station.is_waiting(feeder) { station.reconnect(feeder) }
+    }
+
+    prove every index, feeder in study.feeders {
+      is_on(study, station.reconnections, index, station.now)
+        != feeder.is_scheduled_off(station.now)
     }
 
     station.pass_minute()
   }
 
   station
+}
+
+// So far, each feeder has been off in just the minutes that it was scheduled to be.
+spec fn keeps_to_the_schedule(station: Substation) -> Bool {
+  every index, feeder in station.study.feeders {
+    every minute in 0..station.now {
+      is_on(station.study, station.reconnections, index, minute) != feeder.is_scheduled_off(minute)
+    }
+  }
 }
 
 // Reconnects feeders one at a time, each as soon as it fits. Several may fit in the same minute.

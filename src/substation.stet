@@ -210,6 +210,13 @@ pub fn Substation.reconnect(edit self, feeder: Size) {
     identical(heat_at(@study, @kva, time), heat_at(@study, old @kva, time))
   }
 
+  claim every any_feeder in 0..@study.feeders.size {
+    every minute in 0..@now {
+      is_on(@study, @reconnections, any_feeder, minute)
+        == is_on(@study, old @reconnections, any_feeder, minute)
+    }
+  }
+
   supply = @next_supply(feeder)
   prove every minute in 0..@kva.size {
     lasts(@study.feeders[feeder], @now, minute) == (@now <= minute < supply.off_at)

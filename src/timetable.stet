@@ -19,6 +19,10 @@ pub spec fn closings(study: Study, timetable: [Reconnection], feeder: Size, minu
 }
 
 pub spec fn is_on(study: Study, timetable: [Reconnection], feeder: Size, minute: Size) -> Bool {
+  claim if result {
+    feeder < study.feeders.size and not study.feeders[feeder].is_scheduled_off(minute)
+  }
+
   closings(study, timetable, feeder, minute) > 0
 }
 
