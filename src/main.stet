@@ -4,7 +4,7 @@
 import cli
 import io
 import system
-import ./outcome { Outcome }
+import ./outcome { Outcome, is_cool_and_restored }
 import ./report
 import ./restoration
 import ./study_file
@@ -26,6 +26,10 @@ table Exit    | code: u8 {
 data Answer { report: Text, exit: Exit }
 
 fn answer(source: [u8]) -> Answer {
+  claim if succeeds and study_file.parse(source) returns study {
+    result.exit == if is_cool_and_restored(restoration.staged(study)) { :sound } else { :warned }
+  }
+
   study = study_file.parse(source)
   staged = Outcome.of(restoration.staged(study))
   at_once = Outcome.of(restoration.all_at_once(study))
@@ -40,6 +44,11 @@ fn complain(exit: Exit, message: Str) -> u8 {
 }
 
 fn main() -> u8 {
+  // The numbers are written out, since scripts rely on them. `--help` exits with 0 too.
+  claim result > 1 or cli.read failed _ or any answer(_) returned answered {
+    (result == 0) == (answered.exit is :sound) and io.printed() == answered.report.bytes
+  }
+
   options = cli.read<Options>("restoration-heat") catch e { return cli.report(e) }
   answered = answer(io.reader_or_stdin(options.file?.path()).read_all()) catch e {
     return complain(:bad_input, match e {

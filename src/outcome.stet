@@ -59,6 +59,15 @@ pub fn Outcome.of(station: Substation) -> Outcome {
     life_adds_up(station.study, station.kva, result.heats)
   }
 
+  claim if succeeds and station.now == station.study.minutes {
+    result.is_sound() == is_cool_and_restored(station)
+  } by {
+    nobody_is_left_off(station, result.interruptions)
+    prove result.overheated_at.is_empty() == every time in 0..=station.now {
+      station.study.limit.allows(heat_at(station.study, station.kva, time))
+    }
+  }
+
   // The peaks are never passed, and are reached at the times that they give.
   claim if succeeds {
     every time in 0..=station.now {
@@ -90,6 +99,15 @@ pub fn Outcome.of(station: Substation) -> Outcome {
   }
 }
 
+// The limit is never reached in the study, and every feeder is on in its last minute.
+pub spec fn is_cool_and_restored(station: Substation) -> Bool {
+  study = station.study
+  every time in 0..=study.minutes { study.limit.allows(heat_at(study, station.kva, time)) }
+    and every feeder in 0..study.feeders.size {
+      is_on(study, station.reconnections, feeder, study.minutes - 1)
+    }
+}
+
 // Each minute ages the study's paper at the temperature that it ends with, as in IEC 60076-7.
 spec fn life_used_by(study: Study, kva: [F64], time: Int) -> F64 {
   if time <= 0 { return 0.0 }
@@ -116,6 +134,7 @@ fn peak(temperatures: [F64]) -> Peak {
 
 fn overheated_at(study: Study, heats: [Heat]) -> List<Size> {
   claim every time in 0..heats.size { result.has(time) == not study.limit.allows(heats[time]) }
+  claim every time in result { time < heats.size }
 
   var times = List<Size>()
   for minute, heat in heats {

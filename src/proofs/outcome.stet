@@ -73,3 +73,14 @@ proof fn life_adds_up(study: Study, kva: [F64], heats: [Heat]) {
 
   if heats.size > 1 { life_adds_up(study, kva, heats[..heats.size - 1]) }
 }
+
+proof fn nobody_is_left_off(station: Substation, all: [Interruption]) {
+  require lists_the_timetable(station, all),
+    covers_each_minute_off(station, all),
+    every it in all { is_counted_exactly(station, it) }
+  claim if station.now == station.study.minutes {
+    all.filter(it => it.on_at is none).is_empty() == every feeder in 0..station.study.feeders.size {
+      is_on(station.study, station.reconnections, feeder, station.now - 1)
+    }
+  }
+}
