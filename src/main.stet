@@ -30,6 +30,8 @@ fn answer(source: [u8]) -> Answer {
     result.exit == if is_cool_and_restored(restoration.staged(study)) { :sound } else { :warned }
   }
 
+  claim if succeeds and result.exit is :warned { result.report.contains("WARNING") }
+
   study = study_file.parse(source)
   staged = Outcome.of(restoration.staged(study))
   at_once = Outcome.of(restoration.all_at_once(study))

@@ -5,6 +5,8 @@ import ./outcome { Interruption, Outcome, Peak }
 import ./study { Study }
 
 pub fn render(study: Study, staged: Outcome, at_once: Outcome) -> Text {
+  claim if not staged.is_sound() { result.contains("WARNING") }
+
   [
     "Switching timetable\n{timetable(study, staged)}",
     "Extra outage\n{extra_outage(study, staged)}",
@@ -95,6 +97,9 @@ fn comparison(study: Study, staged: Outcome, at_once: Outcome) -> Text {
 }
 
 fn verdict(study: Study, staged: Outcome) -> Text {
+  claim result.starts_with("WARNING: this timetable") == not staged.overheated_at.is_empty()
+  claim if not staged.is_sound() { result.contains("WARNING") }
+
   var limit = "winding {study.limit.winding} °C"
   if study.limit.oil is some(oil) { limit.add(", oil {oil} °C") }
 
