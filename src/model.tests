@@ -2,6 +2,7 @@
 // breaker for each feeder, and looks ahead by running a copy of itself. It calls none of the code.
 import ./outcome { Outcome }
 import ./rebound { Growth, Rebound }
+import ./report
 import ./restoration
 import ./samples
 import ./study { Feeder, Outage, Study }
@@ -69,6 +70,7 @@ fn air_at(minute: Int) -> F64 { 15.0 + F64(minute) / 20.0 }
 
 fn Drawn.study(self) -> Study {
   look_ahead = 1 + 5 * @look_ahead
+  feeders = @feeders.filter_map(it => it)
   Study {
     ..samples.study_of([]),
     minutes: study_minutes,
@@ -79,15 +81,19 @@ fn Drawn.study(self) -> Study {
       oil: @oil_limit.map(tens => 45.0 + 3.0 * F64(tens)),
     },
     air: List.filled_by(study_minutes + look_ahead, minute => air_at(minute)),
-    feeders: @feeders.filter_map(it => it).map(feeder => Feeder {
-      name: "",
-      is_essential: feeder.is_essential,
-      daily_kva: List.filled_by(1440, minute => normal_kva(feeder.load, minute)),
-      rebound: feeder.rebound.map(it => it.rebound()) else samples.homes,
-      outages: feeder.outages
-        .filter_map(it => it)
-        .map(it => Outage { start: 10 * it.start, end: 10 * it.start + 10 + 5 * it.length }),
-    }),
+    feeders: List.filled_by(feeders.size, i => feeders[i].feeder("F{i}")),
+  }
+}
+
+fn DrawnFeeder.feeder(self, name: Str) -> Feeder {
+  Feeder {
+    name,
+    is_essential: @is_essential,
+    daily_kva: List.filled_by(1440, minute => normal_kva(@load, minute)),
+    rebound: @rebound.map(it => it.rebound()) else samples.homes,
+    outages: @outages
+      .filter_map(it => it)
+      .map(it => Outage { start: 10 * it.start, end: 10 * it.start + 10 + 5 * it.length }),
   }
 }
 
@@ -96,9 +102,20 @@ data Breaker {
   minutes: Int = 0,  // since it was last switched
   cold: F64 = 0.0,   // the minutes of outage that its appliances have to make up for
   extra: Int = 0,
+  extra_when_cut: Int = 0,
 }
 
-data Model { now: Int, oil: F64, fast: F64, slow: F64, breakers: List<Breaker> }
+// `minutes` has a reconnection's time off and its extra time, and nothing for a cut.
+data Switching { at: Int, action: Text, feeder: Int, oil: F64, winding: F64, minutes: List<Int> }
+
+data Model {
+  now: Int,
+  oil: F64,
+  fast: F64,
+  slow: F64,
+  breakers: List<Breaker>,
+  switchings: List<Switching> = [],
+}
 
 // Returns the surge's peak factor, and the share of it that's left. Each point of growth adds a
 // ramp.
@@ -155,6 +172,10 @@ fn Model.is_cool(self, study: Study) -> Bool {
   @winding() < study.limit.winding and @oil < (study.limit.oil else F64.infinity())
 }
 
+fn Model.log(edit self, action: Str, feeder: Int, minutes: [Int]) {
+  @switchings.push(Switching { at: @now, action, feeder, oil: @oil, winding: @winding(), minutes })
+}
+
 fn Model.cut(edit self, study: Study) {
   for i, feeder in study.feeders {
     edit breaker = @breakers[i]
@@ -164,12 +185,16 @@ fn Model.cut(edit self, study: Study) {
         is_on: false,
         minutes: 0,
         cold: breaker.cold * breaker.surge(feeder.rebound).1,
+        extra_when_cut: breaker.extra,
       }
+
+      @log("off", i, [])
     }
   }
 }
 
 fn Model.close(edit self, i: Size) {
+  @log("on", i, [@breakers[i].minutes, @breakers[i].extra - @breakers[i].extra_when_cut])
   edit breaker = @breakers[i]
   breaker = Breaker {
     ..breaker,
@@ -263,6 +288,66 @@ fn check_against_model(study: Study, is_staged: Bool) {
   }
 
   expect actual.is_sound() == (hot_times.is_empty() and model.breakers.all(it => it.is_on))
+
+  sections = report.render(study, actual, actual).split_text("\n\n").map(it => it.lines())
+  check_printed_timetable(sections[0], model)
+  check_printed_totals(sections[1], study, model)
+  check_printed_verdict(sections[3], study, model, hot_times)
+}
+
+fn clock(minute: Int) -> Text {
+  "1970-01-01 {(minute / 60).zero_pad(2)}:{(minute % 60).zero_pad(2)}"
+}
+
+fn is_rounded_down(printed: Str, celsius: F64) -> Bool {
+  printed.to_float() is some(shown) and -1e-6 <= celsius - shown <= 0.1 + 1e-6
+}
+
+fn check_printed_timetable(lines: [Str], model: Model) {
+  rows = lines[2..]  // after the title, and the headings or the words for an empty timetable
+  expect rows.size == model.switchings.size
+  for i, it in model.switchings {
+    cells = rows[i].words().list()
+    expect cells[..4].join(" ") == "{clock(it.at)} {it.action} F{it.feeder}"
+    expect is_rounded_down(cells[4], it.oil) and is_rounded_down(cells[5], it.winding)
+    expect cells[6..].join(" ") == it.minutes.map(minutes => "{minutes}").join(" ")
+  }
+}
+
+fn check_printed_totals(lines: [Str], study: Study, model: Model) {
+  expect lines[2..].map(line => line.words().list().join(" "))
+    == List.filled_by(study.feeders.size, i => {
+      "F{i} {if study.feeders[i].is_essential { "yes" } else { "no" }} {model.breakers[i].extra}"
+    })
+}
+
+fn check_printed_verdict(lines: [Str], study: Study, model: Model, hot_times: [Int]) {
+  limit =
+    "winding {study.limit.winding} °C" + (study.limit.oil.map(oil => ", oil {oil} °C") else "")
+  var expected = List<Text>()
+  if hot_times.first() is some(time) {
+    expected.push("WARNING: this timetable first reaches the limit ({limit}) at {clock(time)}.")
+    expected.push("That's outside every look-ahead, and comes from feeders that are already on.")
+  } else {
+    expected.push("This timetable stays under the limit ({limit}).")
+  }
+
+  for i, breaker in model.breakers {
+    if breaker.is_on { continue }
+    expected.push("WARNING: F{i} is still off when the study ends, at {clock(study_minutes)}.")
+  }
+
+  closings = model.switchings.filter(it => it.action == "on")
+  cuts = model.switchings.filter(it => it.action == "off")
+  if closings.any(closing => cuts.any(cut => 0 <= cut.at - closing.at < study.look_ahead)) {
+    expected.push("A look-ahead counted on a later cut. If a cut is late or canceled, plan again.")
+  }
+
+  if closings.any(closing => study_minutes - closing.at < study.look_ahead) {
+    expected.push("The study ends during a look-ahead, so the peaks and aging may miss some surge.")
+  }
+
+  expect lines.join("\n") == expected.join("\n")
 }
 
 test "the timetable matches the model's" (drawn: Drawn) {
