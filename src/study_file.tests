@@ -32,6 +32,45 @@ test "a daily load goes by the clock, and repeats" {
     == [520.0, 460.0, 400.0, 100.0, 520.0]
 }
 
+test "a limit for the oil is kept" {
+  study = parse(samples.file.replace(`celsius": 120`, `celsius": 120, "oil_celsius": 95`))
+  expect study.limit == Limit { winding: 120.0, oil: 95.0 }
+}
+
+// The sample with a third feeder, Shops, which has a rebound of its own.
+fn with_shops(second_outage_cuts: Str) -> Text {
+  growth = `"growth": [{"outage_minutes": 90, "peak_factor": 1.5, "hold_minutes": 5}]`
+  samples.file
+    .replace(`"rebounds": {`, `"rebounds": {"tills": {` + growth + `, "decay_minutes": 8},`)
+    .replace("\"homes\"}\n", `"homes"}, {"name": "Shops", "load_kva": [50], "rebound": "tills"}`)
+    .replace(`["Flats"]`, second_outage_cuts)
+}
+
+test "each feeder has the rebound that it names" {
+  study = parse(with_shops(`["Flats"]`))
+  expect study.feeders.map(feeder => feeder.rebound.decay_minutes) == [20.0, 20.0, 8.0]
+}
+
+test "an outage cuts every feeder that it lists, and no other" {
+  study = parse(with_shops(each(`["Shops", "Flats"]`, `["Flats", "Shops", "Flats"]`)))
+  expect study.feeders.map(feeder => feeder.outages.size) == [2, 1, 2]
+}
+
+test "a mistake is found however late in its list it comes" {
+  expect parse(with_shops(`["Flats", "Shop"]`)) fails Invalid {
+    message: `"outages[1].feeders": no feeder is named "Shop"`,
+  }
+
+  expect parse(with_shops(`["Flats"]`).replace("Shops", "Flats")) fails Invalid {
+    message: `"feeders[2].name": "Flats" is already taken`,
+  }
+
+  expect refusal(`"celsius": 20}`, `"celsius": 20}, {"at": "2027-01-08 03:00", "celsius": 9}`)
+    == `"air[2].at": must be later than the reading before it`
+  expect refusal("30}", `30}, {"outage_minutes": 100, "peak_factor": 3, "hold_minutes": 0}`)
+    .ends_with("must be in order of outage_minutes, with none repeated")
+}
+
 test "parts that disagree are refused" {
   expect refusal("2027-01-08 02:00", "2027-01-07 18:00") == `"until": must be later than "from"`
   expect refusal("Clinic", "Flats") == `"feeders[1].name": "Flats" is already taken`
@@ -73,6 +112,60 @@ test "a value that's out of range or misspelled is refused by its path" {
   expect refusal("1000", each("1e999", `"Infinity"`, `"NaN"`))
     .starts_with(`"transformer.rated_kva"`)
   expect refusal("essential", "esential").contains("esential")
+}
+
+// Returns why the sample is refused once the first number that's called `field` is `value`.
+fn refusal_of(field: Str, value: Str) -> Text {
+  (before, some(rest)) = samples.file.cut_text("\"{field}\": ") else panic("no such field")
+  digits = ascii_set("0123456789.")
+  changed = "{before}\"{field}\": {value}{rest[rest.skip(0, digits)..]}"
+  refusal(samples.file, changed)
+}
+
+test "a constant that has to be above 0 can't be 0" {
+  field = each(
+    "rated_kva",
+    "oil_rise",
+    "winding_rise",
+    "loss_ratio",
+    "oil_exponent",
+    "winding_exponent",
+    "oil_minutes",
+    "winding_minutes",
+    "k11",
+    "k22",
+    "outage_minutes",
+    "decay_minutes",
+  )
+  expect refusal_of(field, "0.01") == "accepted"
+  expect refusal_of(field, "0").contains(field)
+    and refusal_of(field, "0").ends_with("must be above 0")
+}
+
+test "any other range includes its ends, and nothing past them" {
+  (field, end, past, reason) = each(
+    ("k21", "1", "0.99", "must be at least 1"),
+    ("peak_factor", "1", "0.99", "must be at least 1"),
+    ("hold_minutes", "0", "-0.01", "can't be negative"),
+    ("look_ahead_minutes", "1", "0", "must be at least 1"),
+    ("celsius", "100", "100.01", "from -100 to 100"),
+    ("celsius", "-100", "-100.01", "from -100 to 100"),
+  )
+  expect refusal_of(field, end) == "accepted"
+  expect refusal_of(field, past).contains(field) and refusal_of(field, past).ends_with(reason)
+}
+
+// Returns the sample's text from the first `start` to the next `end`.
+fn text_between(start: Str, end: Str) -> Text {
+  (_, some(rest)) = samples.file.cut_text(start) else panic("no such text")
+  rest.cut_text(end).0
+}
+
+test "a study needs a feeder, a feeder needs a name, and a rebound needs a point" {
+  expect refusal(text_between(`"feeders": [`, "\n  ]"), "")
+    == `"feeders": needs at least one feeder`
+  expect refusal("Clinic", each("", "  ")) == `"feeders[1].name": can't be blank`
+  expect refusal(text_between(`"growth": [`, "]"), "").ends_with("needs at least one point")
 }
 
 test "a damaged file is read or refused, and never panics" (position: u16, new_byte: u8?) {
