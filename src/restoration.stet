@@ -79,20 +79,20 @@ spec fn nobody_is_ready(station: Substation) -> Bool {
   every feeder in 0..station.study.feeders.size { not is_ready(station, feeder) }
 }
 
-// Of the feeders that are ready, this one comes first: by being essential, or else by being off for
-// longer, or else by being listed earlier.
-spec fn is_first_in_line(station: Substation, chosen: Size) -> Bool {
+// A feeder has priority by being essential, or else by being off for longer, or else by being
+// listed earlier.
+spec fn outranks(station: Substation, a: Size, b: Size) -> Bool {
   feeders = station.study.feeders
-  chosen < feeders.size and is_ready(station, chosen) and every other in 0..feeders.size {
-    if is_ready(station, other) {
-      if feeders[other].is_essential != feeders[chosen].is_essential {
-        feeders[chosen].is_essential
-      } else if station.off_at(other) != station.off_at(chosen) {
-        station.off_at(chosen) < station.off_at(other)
-      } else {
-        chosen <= other
-      }
-    }
+  if a >= feeders.size or b >= feeders.size { return false }
+  if feeders[a].is_essential != feeders[b].is_essential { return feeders[a].is_essential }
+  if station.off_at(a) != station.off_at(b) { return station.off_at(a) < station.off_at(b) }
+  a < b
+}
+
+spec fn is_first_in_line(station: Substation, chosen: Size) -> Bool {
+  count = station.study.feeders.size
+  chosen < count and is_ready(station, chosen) and every other in 0..count {
+    if other != chosen and is_ready(station, other) { outranks(station, chosen, other) }
   }
 }
 
@@ -108,6 +108,14 @@ fn next_feeder(station: Substation) -> Size? {
 
   var best: Size? = none
   for feeder in 0..station.study.feeders.size {
+    // `best` is first in line among the feeders so far. The prover doesn't always find this alone.
+    invariant if best is some(chosen) { chosen < feeder and is_ready(station, chosen) }
+    invariant every other in 0..feeder {
+      if is_ready(station, other) {
+        best is some(chosen) and (other == chosen or outranks(station, chosen, other))
+      }
+    }
+
     if not station.is_waiting(feeder) { continue }
     if best is some(rival) and not goes_before(station, feeder, rival) { continue }
     if station.fits(feeder) { best = feeder }
