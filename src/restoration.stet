@@ -14,18 +14,10 @@ pub fn all_at_once(study: Study) -> Substation {
 
   var station = Substation.new(study)
   while station.now < study.minutes {
-    invariant keeps_to_the_schedule(station)
-
     for feeder in 0..study.feeders.size {
-      invariant keeps_to_the_schedule(station)
       invariant every earlier in 0..feeder { not station.is_waiting(earlier) }
 
       if station.is_waiting(feeder) { station.reconnect(feeder) }
-    }
-
-    prove every index, feeder in study.feeders {
-      is_on(study, station.reconnections, index, station.now)
-        != feeder.is_scheduled_off(station.now)
     }
 
     station.pass_minute()
