@@ -63,9 +63,6 @@ pub fn Outcome.of(station: Substation) -> Outcome {
     result.is_sound() == is_cool_and_restored(station)
   } by {
     nobody_is_left_off(station, result.interruptions)
-    prove result.overheated_at.is_empty() == every time in 0..=station.now {
-      station.study.limit.allows(heat_at(station.study, station.kva, time))
-    }
   }
 
   // The peaks are never passed, and are reached at the times that they give.
@@ -134,7 +131,7 @@ fn peak(temperatures: [F64]) -> Peak {
 
 fn overheated_at(study: Study, heats: [Heat]) -> List<Size> {
   claim every time in 0..heats.size { result.has(time) == not study.limit.allows(heats[time]) }
-  claim every time in result { time < heats.size }
+  claim result.is_empty() == every heat in heats { study.limit.allows(heat) }
 
   var times = List<Size>()
   for minute, heat in heats {

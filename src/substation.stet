@@ -28,7 +28,7 @@ pub type Substation {
   claim every it in @reconnections {
     it.feeder < @study.feeders.size
       and it.off_at <= it.on_at <= @now
-      and it.on_at < @study.minutes
+      and it.on_at < min(@study.minutes, @supplies[it.feeder].off_at)
       and not @study.feeders[it.feeder].is_scheduled_off(it.on_at)
   }
   claim every feeder, supply in @supplies {
@@ -36,6 +36,7 @@ pub type Substation {
       is_accounted_for(@study, @reconnections, feeder, supply.off_at, minute)
     }
   }
+  // Each feeder's latest supply is the one that the reconnections give it.
   claim every feeder, supply in @supplies {
     supply.on_at == last_closed_at(@reconnections, feeder)
       and identical(
@@ -87,6 +88,7 @@ pub fn Substation.new(study: Study) -> Substation {
 
   var kva = List.filled(study.air.size, 0.0), supplies = List<Supply>()
   for index, feeder in study.feeders {
+    // The loads so far are those of the feeders so far, each until its first cut.
     invariant every minute, load in kva {
       identical(load, uncut_kva(study.feeders[..index], minute))
     }
@@ -146,7 +148,16 @@ pub fn Substation.off_at(self, feeder: Size) -> Size {
   claim every minute in result..@kva.size { not is_on(@study, @reconnections, feeder, minute) }
   claim result == 0 or is_on(@study, @reconnections, feeder, result - 1)
 
-  @supplies[feeder].off_at
+  off_at = @supplies[feeder].off_at
+
+  // Its earlier interruptions had all ended by the minute before, so then it was on.
+  prove if off_at > 0 {
+    is_accounted_for(@study, @reconnections, feeder, off_at, off_at - 1)
+      and @reconnections.count(it => it.feeder == feeder and it.off_at <= off_at - 1 < it.on_at)
+        == 0
+  }
+
+  off_at
 }
 
 // A feeder is waiting if it's off, and the schedule doesn't say that it has to be.
