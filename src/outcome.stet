@@ -24,6 +24,13 @@ pub data Outcome {
 pub data Overflow {}
 
 pub fn Outcome.of(station: Substation) -> Outcome {
+  // Only an overflow is refused.
+  claim succeeds
+    == (life_used_by(station.study, station.kva, station.now).is_finite()
+      and every time in 0..=station.now {
+        heat_at(station.study, station.kva, time).winding().is_finite()
+      })
+
   claim if succeeds {
     every time in 0..=station.now {
       result.overheated_at.has(time)
@@ -55,8 +62,6 @@ pub fn Outcome.of(station: Substation) -> Outcome {
 
   claim if succeeds {
     identical(result.life_used_minutes, life_used_by(station.study, station.kva, station.now))
-  } by {
-    life_adds_up(station.study, station.kva, result.heats)
   }
 
   claim if succeeds and station.now == station.study.minutes {
@@ -81,6 +86,7 @@ pub fn Outcome.of(station: Substation) -> Outcome {
 
   study = station.study
   heats = station.history()
+  proof life_adds_up(study, station.kva, heats)
   life_used_minutes = life_used(study, heats)
   if not (life_used_minutes.is_finite() and heats.all(heat => heat.winding().is_finite())) {
     fail Overflow {}
