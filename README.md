@@ -68,24 +68,40 @@ Air, loads and rebounds follow straight lines between the values that are given.
 
 ## How sure it is
 
-These are proved for every study, about the loads and temperatures that the program works out:
-- From each reconnection to the end of its look-ahead, the finished timetable keeps the transformer
-  under its limit, whatever is reconnected later.
-- No feeder is reconnected while another that's waiting and fits has priority over it, by being
-  essential or, failing that, by being off longer.
-- No minute passes with a feeder waiting that fits. In the comparison, none passes with any waiting.
+These are proved for every study:
+- The transformer's load in each minute is that of the timetable. Each feeder that's on adds its
+  normal load times its surge, once, and one that's off adds nothing. The surge goes by the whole
+  time off, and by what was left of the surge before.
+- Under those loads, from each reconnection to the end of its look-ahead, the finished timetable
+  keeps the transformer under its limit, whatever is reconnected later.
+- No feeder is reconnected while another that's waiting and fits has priority over it: by being
+  essential, or else by being off longer, or else by being listed first.
+- No minute passes with a feeder waiting that fits. In the comparison, each feeder is off for just
+  its scheduled minutes.
 - No feeder is reconnected during one of its scheduled outages.
-- Each interruption's extra minutes are exactly those of its minutes that weren't scheduled.
-- The peaks are the highest temperatures of any minute, and every minute that isn't under the limit
-  is found.
+- Every minute for which a feeder is off is in exactly one of its interruptions, and no other minute
+  is in any. An interruption's extra minutes, and a feeder's total, are exactly the minutes off that
+  weren't scheduled.
+- The peaks are the highest temperatures of any minute under those loads, and every minute that isn't
+  under the limit is found. The life used is the sum of each minute's aging, for the study's paper.
+- Exit code 0 means that the limit is never reached and every feeder is on in the last minute (or
+  that you asked for `--help`). Exit code 1 means that one of those isn't so, and the report has a
+  warning. With either, the whole report was written.
+
+The proofs start from the study once it has been read, and end at the figures that go into the
+report. They use the program's own equations, so they don't show that those are right. They also
+don't show that a run ends, or that it doesn't crash.
 
 These are only tested:
-- The thermal, aging and surge equations, against closed forms and figures worked by hand. They
-  haven't been compared with a real transformer.
-- Keeping track of which feeders are off and since when, adding their demand up into the
-  transformer's load, and totaling the life used and each feeder's extra outage. These are compared
-  with a separate, plain model on generated studies.
-- Reading the file, and printing the report with its warnings and exit code.
+- The thermal, aging and surge equations, the daily load and the starting temperature, against closed
+  forms and figures that were worked out separately. They haven't been compared with a real
+  transformer.
+- Reading the file, and accepting every valid one.
+- Printing each figure in its place, and the wording of the warnings and notes.
+- That both restorations agree with a separate, plain model, on generated studies with many
+  transformers, papers and rebounds. The printed timetable, totals, warnings and notes are read back
+  and compared with the model's too.
 
-The file's ranges are checked as it's read, and a study whose temperatures overflow is refused. A
-year of three outages a day on 20 feeders takes about five seconds and 60 MB.
+These are checked on every run: the file's ranges as it's read, and that the temperatures and the
+aging don't overflow. A study that fails either is refused. A year of three outages a day on 20
+feeders takes five to seven seconds and 60 MB.
