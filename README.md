@@ -84,9 +84,9 @@ These are proved for every study:
   weren't scheduled.
 - The peaks are the highest temperatures of any minute under those loads, and every minute that isn't
   under the limit is found. The life used is the sum of each minute's aging, for the study's paper.
-- Exit code 0 means that the limit is never reached and every feeder is on in the last minute (or
-  that you asked for `--help`). Exit code 1 means that one of those isn't so, and the report has a
-  warning. With either, the whole report was written.
+- Apart from `--help` or a wrong command line, exit code 0 means that the limit is never reached and
+  every feeder is on in the last minute. Exit code 1 means that one of those isn't so, and the report
+  has a warning. With either, the whole report was written.
 
 The proofs start from the study once it has been read, and end at the figures that go into the
 report. They use the program's own equations, so they don't show that those are right. They also
@@ -96,7 +96,7 @@ These are only tested:
 - The thermal, aging and surge equations, the daily load and the starting temperature, against closed
   forms and figures that were worked out separately. They haven't been compared with a real
   transformer.
-- Reading the file, and accepting every valid one.
+- Reading the command line and the file, and accepting those that are valid.
 - Printing each figure in its place, and the wording of the warnings and notes.
 - That both restorations agree with a separate, plain model, on generated studies with many
   transformers, papers and rebounds. The printed timetable, totals, warnings and notes are read back
