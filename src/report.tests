@@ -2,8 +2,9 @@ import ./restoration
 import ./samples { feeder, study_of }
 import ./study { Feeder }
 
-fn report_for(feeders: [Feeder]) -> Text {
-  study = study_of(feeders)
+fn report_for(feeders: [Feeder]) -> Text { report_of(study_of(feeders)) }
+
+fn report_of(study: Study) -> Text {
   render(study, Outcome.of(restoration.staged(study)), Outcome.of(restoration.all_at_once(study)))
 }
 
@@ -66,6 +67,33 @@ test "a study that ends too soon after a reconnection says so" {
   end = each(480, 481)
   report = report_for([feeder("A", 100.0, [(400, end)])])
   expect report.contains("The study ends during a look-ahead") == (end == 481)
+}
+
+// The same study, with its end moved to `minutes`.
+fn ending_at(study: Study, minutes: Size) -> Study {
+  Study { ..study, minutes, air: List.filled(minutes + study.look_ahead, 20.0) }
+}
+
+// Returns the minutes at or over the limit, for the timetable and for reconnecting all at once.
+fn hot_minutes(report: Str) -> Text {
+  row = report.lines().first_where(line => line.starts_with("Minutes at")) else panic("no such row")
+  row.words().list().last_items(2).join(" ")
+}
+
+test "a study that ends before reconnecting all at once overheats says so" {
+  study = study_of([feeder("A", 700.0, [(0, 120)])])
+  expect hot_minutes(report_of(study)) == "0 25"
+
+  short = report_of(ending_at(study, 125))
+  expect hot_minutes(short) == "0 0" and short.contains("may miss some surge")
+}
+
+test "a study that ends after a short look-ahead, but before its surge overheats, says so" {
+  study = Study { ..study_of([feeder("A", 700.0, [(0, 120)])]), minutes: 715, look_ahead: 5 }
+  expect hot_minutes(report_of(study)) == "25 25"
+
+  short = report_of(ending_at(study, 126))
+  expect hot_minutes(short) == "0 0" and short.contains("may miss some surge")
 }
 
 // A is reconnected at minute 60, so the last minute of its look-ahead is 179.
