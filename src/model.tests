@@ -8,8 +8,6 @@ import ./samples
 import ./study { Feeder, Outage, Study }
 import ./thermal { Limit, Paper, Transformer }
 
-const study_minutes = 200
-
 type Tens = Int where 0 <= it <= 12
 type Load = Int where 0 <= it <= 9
 type Notch = Int where 0 <= it <= 3
@@ -34,6 +32,7 @@ data Drawn {
   limit: Tens,
   oil_limit: Tens?,
   transformer: DrawnTransformer? = none,
+  tail: Tens? = none,  // if it's drawn, the study ends this soon after the last outage
 }
 
 fn DrawnRebound.rebound(self) -> Rebound {
@@ -70,18 +69,21 @@ fn air_at(minute: Int) -> F64 { 15.0 + F64(minute) / 20.0 }
 
 fn Drawn.study(self) -> Study {
   look_ahead = 1 + 5 * @look_ahead
-  feeders = @feeders.filter_map(it => it)
+  drawn_feeders = @feeders.filter_map(it => it)
+  feeders = List.filled_by(drawn_feeders.size, i => drawn_feeders[i].feeder("F{i}"))
+  last_end = feeders.flat_map(feeder => feeder.outages.map(outage => outage.end)).max() else 0
+  minutes = @tail.map(tail => last_end + 1 + 5 * tail) else 200
   Study {
     ..samples.study_of([]),
-    minutes: study_minutes,
+    minutes,
     look_ahead,
     transformer: @transformer.map(it => it.transformer()) else samples.transformer,
     limit: Limit {
       winding: 70.0 + 5.0 * F64(@limit),
       oil: @oil_limit.map(tens => 45.0 + 3.0 * F64(tens)),
     },
-    air: List.filled_by(study_minutes + look_ahead, minute => air_at(minute)),
-    feeders: List.filled_by(feeders.size, i => feeders[i].feeder("F{i}")),
+    air: List.filled_by(minutes + look_ahead, minute => air_at(minute)),
+    feeders,
   }
 }
 
@@ -252,13 +254,20 @@ fn Model.choose(self, study: Study, is_staged: Bool) -> Size? {
   ready.first()
 }
 
-fn check_against_model(study: Study, is_staged: Bool) {
-  station = if is_staged { restoration.staged(study) } else { restoration.all_at_once(study) }
-  actual = Outcome.of(station)
+// The model at the study's end, and what it went through.
+data Run {
+  model: Model,
+  order: List<(Int, Int, Int)>,  // each reconnection's feeder, and when it went off and came on
+  windings: List<F64>,
+  oils: List<F64>,
+  hot_times: List<Int>,
+  life: F64,
+}
 
+fn Run.of(study: Study, is_staged: Bool) -> Run {
   var model = Model.new(study)
-  var order = List<(Int, Int, Int)>(), hot_times = List<Int>()
-  var winding_peak = model.winding(), oil_peak = model.oil, life = 0.0
+  var order = List<(Int, Int, Int)>(), hot_times = List<Int>(), life = 0.0
+  var windings: List<F64> = [model.winding()], oils: List<F64> = [model.oil]
   if not model.is_cool(study) { hot_times.push(0) }
   model.cut(study)
   while model.now < study.minutes {
@@ -268,31 +277,60 @@ fn check_against_model(study: Study, is_staged: Bool) {
     }
 
     model.tick(study)
-    expect actual.heats[model.now].winding().is_near(model.winding(), 1e-6)
-    winding_peak = max(winding_peak, model.winding())
-    oil_peak = max(oil_peak, model.oil)
+    windings.push(model.winding())
+    oils.push(model.oil)
     life += aging(study.transformer.paper, model.winding())
     if not model.is_cool(study) { hot_times.push(model.now) }
   }
 
+  Run { model, order, windings, oils, hot_times, life }
+}
+
+// A longer study would show more of what a reconnection does.
+fn Run.is_unfinished(self, study: Study) -> Bool {
+  for i, breaker in @model.breakers {
+    (peak, share) = breaker.surge(study.feeders[i].rebound)
+    if breaker.is_on and (peak - 1.0) * share > 0.01 { return true }
+  }
+
+  @order.any(((_, _, on_at)) => study.minutes - on_at < study.look_ahead)
+}
+
+fn highest(temperatures: [F64]) -> F64 { temperatures.max_by(it => it) else panic("never empty") }
+
+fn check_outcome(actual: Outcome, run: Run) {
+  for time, winding in run.windings { expect actual.heats[time].winding().is_near(winding, 1e-6) }
   expect actual.interruptions.filter_map(
     it => it.on_at.map(at => (Int(it.feeder), Int(it.off_at), Int(at)))
-  ) == order
-  expect actual.winding_peak.celsius.is_near(winding_peak, 1e-6)
-  expect actual.oil_peak.celsius.is_near(oil_peak, 1e-6)
-  expect actual.life_used_minutes.is_near(life, life * 1e-6)
-  expect actual.overheated_at.map(it => Int(it)) == hot_times
-  for i, breaker in model.breakers {
+  ) == run.order
+  expect actual.winding_peak.celsius.is_near(highest(run.windings), 1e-6)
+  expect actual.oil_peak.celsius.is_near(highest(run.oils), 1e-6)
+  expect actual.life_used_minutes.is_near(run.life, run.life * 1e-6)
+  expect actual.overheated_at.map(it => Int(it)) == run.hot_times
+  for i, breaker in run.model.breakers {
     expect actual.extra_minutes(i) == breaker.extra
     expect actual.still_off().any(it => it.feeder == i) == not breaker.is_on
   }
 
-  expect actual.is_sound() == (hot_times.is_empty() and model.breakers.all(it => it.is_on))
+  expect actual.is_sound() == (run.hot_times.is_empty() and run.model.breakers.all(it => it.is_on))
+}
 
-  sections = report.render(study, actual, actual).split_text("\n\n").map(it => it.lines())
-  check_printed_timetable(sections[0], model)
-  check_printed_totals(sections[1], study, model)
-  check_printed_verdict(sections[3], study, model, hot_times)
+// Checks the report that has this restoration as its timetable, and the other as its comparison.
+fn check_against_model(study: Study, is_staged: Bool) {
+  kinds = [is_staged, not is_staged]
+  runs = kinds.map(staged => Run.of(study, staged))
+  outcomes = kinds.map(staged => {
+    Outcome.of(if staged { restoration.staged(study) } else { restoration.all_at_once(study) })
+  })
+
+  for column, outcome in outcomes { check_outcome(outcome, runs[column]) }
+
+  printed = report.render(study, outcomes[0], outcomes[1])
+  sections = printed.split_text("\n\n").map(it => it.lines())
+  check_printed_timetable(sections[0], runs[0].model)
+  check_printed_totals(sections[1], study, runs[0].model)
+  for column, run in runs { check_printed_column(sections[2], column, run) }
+  check_printed_verdict(sections[3], study, runs)
 }
 
 fn clock(minute: Int) -> Text {
@@ -321,11 +359,32 @@ fn check_printed_totals(lines: [Str], study: Study, model: Model) {
     })
 }
 
-fn check_printed_verdict(lines: [Str], study: Study, model: Model, hot_times: [Int]) {
+fn check_printed_column(lines: [Str], column: Size, run: Run) {
+  cells = lines[2..].map(line => {
+    row = line.split_text("  ").map(cell => cell.trim()).filter(cell => not cell.is_empty())
+    "{row[1 + column]}"
+  })
+
+  check_printed_peak(cells[0], cells[1], run.windings)
+  check_printed_peak(cells[2], cells[3], run.oils)
+  expect cells[4] == "{run.hot_times.count(time => time > 0)}"
+  hours = run.life / 60.0
+  expect cells[5].to_float() is some(shown) and shown.is_near(hours, 0.005 + hours * 1e-6)
+}
+
+// Rounding decides which minute of a level stretch is the highest, so any of them will do.
+fn check_printed_peak(celsius: Str, reached_at: Str, temperatures: [F64]) {
+  peak = highest(temperatures)
+  expect is_rounded_down(celsius, peak)
+  expect any time, it in temperatures { it.is_near(peak, 1e-6) and clock(time) == reached_at }
+}
+
+fn check_printed_verdict(lines: [Str], study: Study, runs: [Run]) {
+  model = runs[0].model
   limit =
     "winding {study.limit.winding} °C" + (study.limit.oil.map(oil => ", oil {oil} °C") else "")
   var expected = List<Text>()
-  if hot_times.first() is some(time) {
+  if runs[0].hot_times.first() is some(time) {
     expected.push("WARNING: this timetable first reaches the limit ({limit}) at {clock(time)}.")
     expected.push("That's outside every look-ahead, and comes from feeders that are already on.")
   } else {
@@ -334,7 +393,7 @@ fn check_printed_verdict(lines: [Str], study: Study, model: Model, hot_times: [I
 
   for i, breaker in model.breakers {
     if breaker.is_on { continue }
-    expected.push("WARNING: F{i} is still off when the study ends, at {clock(study_minutes)}.")
+    expected.push("WARNING: F{i} is still off when the study ends, at {clock(study.minutes)}.")
   }
 
   closings = model.switchings.filter(it => it.action == "on")
@@ -343,7 +402,7 @@ fn check_printed_verdict(lines: [Str], study: Study, model: Model, hot_times: [I
     expected.push("A look-ahead counted on a later cut. If a cut is late or canceled, plan again.")
   }
 
-  if closings.any(closing => study_minutes - closing.at < study.look_ahead) {
+  if runs.any(run => run.is_unfinished(study)) {
     expected.push("The study ends during a look-ahead, so the peaks and aging may miss some surge.")
   }
 
