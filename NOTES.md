@@ -40,6 +40,7 @@
 - Feeders' kVA are simply added, as if they all had the same power factor.
 - With `k21` above 1, the standard's equations put the winding a few degrees below the oil for a while
   after the load drops. The report shows that as it is.
-- The report says so if the study ends during a reconnection's look-ahead, since the peaks and the
-  aging only cover the study. That doesn't change the exit code.
+- The peaks, the aging and the warnings only cover the study. So the report says that it ends too soon
+  if, in the timetable or in the comparison, a look-ahead is still running or a feeder's demand is
+  still more than 1% over normal. That doesn't change the exit code.
 - Every day has 1,440 minutes, since South Africa has no clock changes.

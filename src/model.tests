@@ -403,7 +403,7 @@ fn check_printed_verdict(lines: [Str], study: Study, runs: [Run]) {
   }
 
   if runs.any(run => run.is_unfinished(study)) {
-    expected.push("The study ends during a look-ahead, so the peaks and aging may miss some surge.")
+    expected.push("The study ends too soon, so the peaks and aging may miss some surge.")
   }
 
   expect lines.join("\n") == expected.join("\n")

@@ -18,6 +18,7 @@ pub data Outcome {
   life_used_minutes: F64,
   overheated_at: List<Size>,          // the times at which the transformer wasn't under its limit
   interruptions: List<Interruption>,  // in the order that they ended
+  ends_too_soon: Bool,                // to show all that its reconnections do
 }
 
 // A temperature or the aging was too large to hold, which no real transformer comes near.
@@ -99,6 +100,7 @@ pub fn Outcome.of(station: Substation) -> Outcome {
     life_used_minutes,
     overheated_at: overheated_at(study, heats),
     interruptions: interruptions(station),
+    ends_too_soon: station.is_recovering(),
   }
 }
 

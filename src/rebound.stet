@@ -46,6 +46,9 @@ pub fn Surge.factor(self, minutes_on: Int) -> F64 {
   1.0 + (@peak_factor - 1.0) * @share_left(minutes_on)
 }
 
+// A surge never quite decays to nothing, so it counts as over once demand is within 1% of normal.
+pub fn Surge.is_over(self, minutes_on: Int) -> Bool { @factor(minutes_on) <= 1.01 }
+
 // Returns how much of the outage the appliances haven't yet made up for. If the feeder is cut
 // again, that counts toward the next surge, since a few minutes of power don't reheat the water.
 pub fn Surge.unrecovered_minutes(self, minutes_on: Int) -> F64 {

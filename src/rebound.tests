@@ -21,6 +21,12 @@ test "a surge holds, and then decays to normal" {
   expect surge.factor(1440) == 1.0
 }
 
+test "a surge is over once demand is within 1% of normal" {
+  surge = homes.after(60.0)
+  expect not surge.is_over(each(0, 10, 102)) and surge.is_over(103)
+  expect homes.after(0.0).is_over(0)
+}
+
 test "an outage is made up for as its surge decays" {
   surge = homes.after(60.0)
   expect surge.unrecovered_minutes(10) == 60.0

@@ -11,7 +11,7 @@ pub fn render(study: Study, staged: Outcome, at_once: Outcome) -> Text {
     "Switching timetable\n{timetable(study, staged)}",
     "Extra outage\n{extra_outage(study, staged)}",
     "Heat and aging\n{comparison(study, staged, at_once)}",
-    verdict(study, staged),
+    verdict(study, staged, at_once),
   ].join("\n")
 }
 
@@ -96,7 +96,7 @@ fn comparison(study: Study, staged: Outcome, at_once: Outcome) -> Text {
   unicode.format_table(rows, [:left, :right, :right])
 }
 
-fn verdict(study: Study, staged: Outcome) -> Text {
+fn verdict(study: Study, staged: Outcome, at_once: Outcome) -> Text {
   claim result.starts_with("WARNING: this timetable") == not staged.overheated_at.is_empty()
   claim if not staged.is_sound() { result.contains("WARNING") }
 
@@ -120,15 +120,11 @@ fn verdict(study: Study, staged: Outcome) -> Text {
     text.add("A look-ahead counted on a later cut. If a cut is late or canceled, plan again.\n")
   }
 
-  if staged.interruptions.any(it => looked_ahead_past_the_end(study, it)) {
-    text.add("The study ends during a look-ahead, so the peaks and aging may miss some surge.\n")
+  if staged.ends_too_soon or at_once.ends_too_soon {
+    text.add("The study ends too soon, so the peaks and aging may miss some surge.\n")
   }
 
   text
-}
-
-fn looked_ahead_past_the_end(study: Study, ended: Interruption) -> Bool {
-  ended.on_at is some(on_at) and on_at + study.look_ahead > study.minutes
 }
 
 fn looked_ahead_to_a_cut(study: Study, staged: Outcome, ended: Interruption) -> Bool {

@@ -66,7 +66,7 @@ test "overheating gets a warning" {
 test "a study that ends too soon after a reconnection says so" {
   end = each(480, 481)
   report = report_for([feeder("A", 100.0, [(400, end)])])
-  expect report.contains("The study ends during a look-ahead") == (end == 481)
+  expect report.contains("The study ends too soon") == (end == 481)
 }
 
 // The same study, with its end moved to `minutes`.

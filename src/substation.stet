@@ -245,6 +245,12 @@ pub fn Substation.pass_minute(edit self) {
   @now += 1
 }
 
+// True if a reconnection's look-ahead or its surge goes on past now.
+pub fn Substation.is_recovering(self) -> Bool {
+  @reconnections.any(it => @now < it.on_at + @study.look_ahead)
+    or @supplies.any(it => @now < it.off_at and not it.surge.is_over(@now - it.on_at))
+}
+
 // Returns the heat at each time from the start until now, inclusive.
 pub fn Substation.history(self) -> List<Heat> {
   claim result.size == @now + 1
