@@ -71,6 +71,10 @@ test "a mistake is found however late in its list it comes" {
     .ends_with("must be in order of outage_minutes, with none repeated")
 }
 
+test "a name that differs from another only by a space at its end is taken" {
+  expect refusal("Clinic", "Flats ") == `"feeders[1].name": "Flats " is already taken`
+}
+
 test "parts that disagree are refused" {
   expect refusal("2027-01-08 02:00", "2027-01-07 18:00") == `"until": must be later than "from"`
   expect refusal("Clinic", "Flats") == `"feeders[1].name": "Flats" is already taken`
