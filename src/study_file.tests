@@ -75,6 +75,44 @@ test "a name that differs from another only by a space at its end is taken" {
   expect refusal("Clinic", "Flats ") == `"feeders[1].name": "Flats " is already taken`
 }
 
+// Pieces of a name, as JSON writes them and as a person sees them in the report.
+table Piece     | json: Str | seen: Str {
+  letter        | "e"       | "e"
+  capital       | "E"       | "E"
+  accented      | `\u00e9`  | "é"
+  with_accent   | `e\u0301` | "é"
+  space         | " "       | " "
+  no_break      | `\u00a0`  | " "
+  zero_width    | `\u200b`  | ""
+  left_to_right | `\u200e`  | ""
+  tab           | `\t`      | "�"
+  escape        | `\u001b`  | "�"
+}
+
+// Returns the name that these pieces spell, as it's written and as it's seen.
+fn name_of(pieces: [Piece]) -> (Text, Text) {
+  seen = pieces.map(piece => piece.seen).join("")
+  (pieces.map(piece => piece.json).join(""), seen.words().list().join(" "))
+}
+
+// The names differ in one piece, and their other pieces are drawn.
+test "two names are accepted just when a person can tell them apart" (rest: [Piece?; 3], at: u8) {
+  shared_pieces = [Piece.letter] + rest.filter_map(it => it)
+  place = Int(at) % (shared_pieces.size + 1)
+  names = Piece.all.map(piece => name_of(shared_pieces[..place] + [piece] + shared_pieces[place..]))
+  for (first, first_seen) in names {
+    for (second, second_seen) in names {
+      verdict =
+        refusal(samples.file, samples.file.replace("Flats", first).replace("Clinic", second))
+      if first_seen == second_seen {
+        expect verdict.starts_with(`"feeders[1].name"`) and verdict.ends_with("is already taken")
+      } else {
+        expect verdict == "accepted"
+      }
+    }
+  }
+}
+
 test "parts that disagree are refused" {
   expect refusal("2027-01-08 02:00", "2027-01-07 18:00") == `"until": must be later than "from"`
   expect refusal("Clinic", "Flats") == `"feeders[1].name": "Flats" is already taken`
