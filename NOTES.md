@@ -26,6 +26,8 @@
 - "Under the limit" is strict, and includes the moment of reconnection. Temperatures are checked at
   whole minutes, and are printed rounded down to a tenth of a degree.
 - If two feeders are equal in priority, the one that's listed first goes first.
+- Feeders' names have to differ by more than spacing, invisible characters or how an accent was
+  typed. Capitals count as different, and so do letters from other alphabets that look the same.
 - Several feeders may be reconnected in the same minute. Each one's look-ahead includes those before.
 - A feeder that never fits stays off, even an essential one. Its extra outage runs to the study's end.
 - A feeder's outages that touch or overlap are one outage. One that's still waiting when its next

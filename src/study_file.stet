@@ -1,5 +1,6 @@
 // Reads the engineer's JSON file, checks that its parts agree, and turns it into a Study.
 import json { Json }
+import unicode
 import ./clock { LocalTime, minutes_per_day }
 import ./curve { Curve, Point }
 import ./rebound { NotNegative, Rebound }
@@ -81,11 +82,22 @@ fn StudyFile.check_air(self) {
 
 fn StudyFile.check_feeder_names(self) {
   if @feeders.is_empty() { fail invalid("feeders", "needs at least one feeder") }
+  var taken = Set<Text>()
   for index, feeder in @feeders {
-    if @feeders[..index].any(earlier => earlier.name == feeder.name) {
+    if not taken.add(appearance(feeder.name)) {
       fail invalid("feeders[{index}].name", "{json.quote(feeder.name)} is already taken")
     }
   }
+}
+
+// What a person sees of a name in the timetable, where it's all that says which breaker to close.
+fn appearance(name: Str) -> Text {
+  var visible = ""
+  for char in unicode.format_table([[name]], []).chars {
+    if not unicode.is_default_ignorable(char) { visible.push_char(char) }
+  }
+
+  unicode.nfc(unicode.words(visible).join(" "))
 }
 
 fn StudyFile.check_outage(self, path: Str, outage: OutageEntry) {
