@@ -78,7 +78,8 @@ These are proved for every study:
   essential, or else by being off longer, or else by being listed first.
 - No minute passes with a feeder waiting that fits. In the comparison, each feeder is off for just
   its scheduled minutes.
-- No feeder is reconnected during one of its scheduled outages.
+- No feeder is reconnected during one of its scheduled outages. Sorting and joining a feeder's outages
+  neither adds a minute to them nor loses one.
 - Every minute for which a feeder is off is in exactly one of its interruptions, and no other minute
   is in any. An interruption's extra minutes, and a feeder's total, are exactly the minutes off that
   weren't scheduled.
@@ -104,4 +105,5 @@ These are only tested:
 
 These are checked on every run: the file's ranges as it's read, and that the temperatures and the
 aging don't overflow. A study that fails either is refused. A year of three outages a day on 20
-feeders takes five to seven seconds and 60 MB.
+feeders takes about two seconds and 60 MB, and longer if feeders spend much of it waiting. Time and
+memory grow in step with a study's length, which has no cap.

@@ -5,7 +5,8 @@ import ./rebound { Growth, Rebound }
 import ./report
 import ./restoration
 import ./samples
-import ./study { Feeder, Outage, Study }
+import ./schedule { Outage, Schedule }
+import ./study { Feeder, Study }
 import ./thermal { Limit, Paper, Transformer }
 
 type Tens = Int where 0 <= it <= 12
@@ -71,7 +72,8 @@ fn Drawn.study(self) -> Study {
   look_ahead = 1 + 5 * @look_ahead
   drawn_feeders = @feeders.filter_map(it => it)
   feeders = List.filled_by(drawn_feeders.size, i => drawn_feeders[i].feeder("F{i}"))
-  last_end = feeders.flat_map(feeder => feeder.outages.map(outage => outage.end)).max() else 0
+  last_end =
+    feeders.flat_map(feeder => feeder.schedule.outages.map(outage => outage.end)).max() else 0
   minutes = @tail.map(tail => last_end + 1 + 5 * tail) else 200
   Study {
     ..samples.study_of([]),
@@ -88,14 +90,15 @@ fn Drawn.study(self) -> Study {
 }
 
 fn DrawnFeeder.feeder(self, name: Str) -> Feeder {
+  outages = @outages
+    .filter_map(it => it)
+    .map(it => Outage { start: 10 * it.start, end: 10 * it.start + 10 + 5 * it.length })
   Feeder {
     name,
     is_essential: @is_essential,
     daily_kva: List.filled_by(1440, minute => normal_kva(@load, minute)),
     rebound: @rebound.map(it => it.rebound()) else samples.homes,
-    outages: @outages
-      .filter_map(it => it)
-      .map(it => Outage { start: 10 * it.start, end: 10 * it.start + 10 + 5 * it.length }),
+    schedule: Schedule.of(outages),
   }
 }
 
@@ -154,7 +157,7 @@ fn aging(paper: Paper, winding: F64) -> F64 {
 }
 
 fn is_scheduled(feeder: Feeder, minute: Int) -> Bool {
-  feeder.outages.any(outage => minute >= outage.start and minute < outage.end)
+  feeder.schedule.outages.any(outage => minute >= outage.start and minute < outage.end)
 }
 
 fn Model.new(study: Study) -> Model {

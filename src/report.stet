@@ -116,7 +116,7 @@ fn verdict(study: Study, staged: Outcome, at_once: Outcome) -> Text {
     text.add("at {study.start.plus(study.minutes)}.\n")
   }
 
-  if staged.interruptions.any(it => looked_ahead_to_a_cut(study, staged, it)) {
+  if looked_ahead_to_a_cut(study, staged) {
     text.add("A look-ahead counted on a later cut. If a cut is late or canceled, plan again.\n")
   }
 
@@ -127,9 +127,12 @@ fn verdict(study: Study, staged: Outcome, at_once: Outcome) -> Text {
   text
 }
 
-fn looked_ahead_to_a_cut(study: Study, staged: Outcome, ended: Interruption) -> Bool {
-  on_at = ended.on_at else return false
-  staged.interruptions.any(cut => on_at <= cut.off_at < on_at + study.look_ahead)
+fn looked_ahead_to_a_cut(study: Study, staged: Outcome) -> Bool {
+  cuts = staged.interruptions.map(it => it.off_at).sorted()
+  staged.interruptions.filter_map(it => it.on_at).any(on_at => {
+    next_cut = cuts.get(cuts.partition_point(cut => cut < on_at)) else return false
+    next_cut < on_at + study.look_ahead
+  })
 }
 
 // This rounds down, so that a temperature that's just under the limit isn't shown as the limit.

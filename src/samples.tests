@@ -1,7 +1,8 @@
 // Values that several modules' tests share.
 import ./clock { LocalTime }
 import ./rebound { Growth, Rebound }
-import ./study { Feeder, Outage, Study }
+import ./schedule { Outage, Schedule }
+import ./study { Feeder, Study }
 import ./thermal { Limit, Transformer }
 
 // A fan-cooled transformer, whose hot spot settles 80 K over the air at its rated load.
@@ -35,7 +36,7 @@ pub fn feeder(name: Str, kva: F64, outages: [(Size, Size)]) -> Feeder {
     is_essential: false,
     daily_kva: List.filled(1440, kva),
     rebound: homes,
-    outages: outages.map(((start, end)) => Outage { start, end }),
+    schedule: Schedule.of(outages.map(((start, end)) => Outage { start, end })),
   }
 }
 

@@ -2,17 +2,15 @@
 // the study's start, and minute m lasts from time m to time m + 1.
 import ./clock { LocalTime, minutes_per_day }
 import ./rebound { Rebound }
+import ./schedule { Schedule, covers }
 import ./thermal { Limit, Transformer }
-
-// A scheduled outage. The feeder may be reconnected at `end`.
-pub data Outage { start: Size, end: Size } where start < end
 
 pub data Feeder {
   name: Text,
   is_essential: Bool,
   daily_kva: List<F64>,  // the normal load in each of the study's first 1,440 minutes
   rebound: Rebound,
-  outages: List<Outage>,  // in any order, and they may overlap
+  schedule: Schedule,
 } where daily_kva.size == minutes_per_day
 
 pub data Study {
@@ -28,9 +26,9 @@ pub data Study {
 pub fn Feeder.normal_kva(self, minute: Size) -> F64 { @daily_kva[minute % minutes_per_day] }
 
 pub fn Feeder.is_scheduled_off(self, minute: Int) -> Bool {
-  claim result == not every outage in @outages { minute < outage.start or minute >= outage.end }
+  claim result == covers(@schedule.outages, minute)
 
-  @outages.any(outage => outage.start <= minute < outage.end)
+  @schedule.current_or_next(minute) is some(outage) and outage.start <= minute
 }
 
 // Returns the first minute from `now` on that's in a scheduled outage, or `horizon` if none comes
@@ -42,12 +40,8 @@ pub fn Feeder.next_cut(self, now: Size, horizon: Size) -> Size {
   claim result == horizon or @is_scheduled_off(result)
   claim every minute in now..result { not @is_scheduled_off(minute) }
 
-  var first = horizon
-  for outage in @outages {
-    if outage.end > now { first = min(first, max(outage.start, now)) }
-  }
-
-  first
+  outage = @schedule.current_or_next(now) else return horizon
+  outage.start.clamp(now, horizon)
 }
 
 // Returns how many of the minutes from `off_at` until `on_at` aren't in a scheduled outage.

@@ -4,7 +4,8 @@ import unicode
 import ./clock { LocalTime, minutes_per_day }
 import ./curve { Curve, Point }
 import ./rebound { NotNegative, Rebound }
-import ./study { Feeder, Outage, Study }
+import ./schedule { Outage, Schedule }
+import ./study { Feeder, Study }
 import ./thermal { Limit, Transformer }
 
 // Says where the file is wrong, and how.
@@ -135,6 +136,9 @@ fn StudyFile.feeder(self, index: Size) -> Feeder {
   rebound = @rebounds.get(entry.rebound)
     else fail invalid("feeders[{index}].rebound", "no rebound is named {json.quote(entry.rebound)}")
   load = daily_curve(entry.load_kva)
+  outages = @outages
+    .filter(outage => outage.cuts(entry.name))
+    .map(outage => Outage { start: outage.from.since(@from), end: outage.until.since(@from) })
   Feeder {
     name: entry.name,
     is_essential: entry.essential,
@@ -143,9 +147,7 @@ fn StudyFile.feeder(self, index: Size) -> Feeder {
       minute => load.at(F64(@from.plus(minute).minute_of_day())),
     ),
     rebound,
-    outages: @outages
-      .filter(outage => outage.cuts(entry.name))
-      .map(outage => Outage { start: outage.from.since(@from), end: outage.until.since(@from) }),
+    schedule: Schedule.of(outages),
   }
 }
 

@@ -9,9 +9,9 @@ fn refusal(part: Str, replacement: Str) -> Text {
 test "times become minutes from the start" {
   study = parse(samples.file)
   expect "{study.start}" == "2027-01-07 18:00" and study.minutes == 480 and study.look_ahead == 120
-  expect study.feeders[0].outages
+  expect study.feeders[0].schedule.outages
     == [Outage { start: 60, end: 180 }, Outage { start: 345, end: 375 }]
-  expect study.feeders[1].outages == [Outage { start: 60, end: 180 }]
+  expect study.feeders[1].schedule.outages == [Outage { start: 60, end: 180 }]
 }
 
 test "the constants are kept as they were given" {
@@ -53,7 +53,7 @@ test "each feeder has the rebound that it names" {
 
 test "an outage cuts every feeder that it lists, and no other" {
   study = parse(with_shops(each(`["Shops", "Flats"]`, `["Flats", "Shops", "Flats"]`)))
-  expect study.feeders.map(feeder => feeder.outages.size) == [2, 1, 2]
+  expect study.feeders.map(feeder => feeder.schedule.outages.size) == [2, 1, 2]
 }
 
 test "a mistake is found however late in its list it comes" {
