@@ -85,6 +85,7 @@ These are proved for every study:
   weren't scheduled.
 - The peaks are the highest temperatures of any minute under those loads, and every minute that isn't
   under the limit is found. The life used is the sum of each minute's aging, for the study's paper.
+- The report is made from that timetable and that comparison, and from nothing else but the study.
 - Apart from `--help` or a wrong command line, exit code 0 means that the limit is never reached and
   every feeder is on in the last minute. Exit code 1 means that one of those isn't so, and the report
   has a warning. With either, the whole report was written.

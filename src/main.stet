@@ -32,6 +32,13 @@ fn answer(source: [u8]) -> Answer {
 
   claim if succeeds and result.exit is :warned { result.report.contains("WARNING") }
 
+  // The report is of the study that was read, with each restoration in its own column.
+  claim if succeeds and study_file.parse(source) returns study {
+    Outcome.of(restoration.staged(study)) returns staged
+      and Outcome.of(restoration.all_at_once(study)) returns at_once
+      and result.report == report.render(study, staged, at_once)
+  }
+
   study = study_file.parse(source)
   staged = Outcome.of(restoration.staged(study))
   at_once = Outcome.of(restoration.all_at_once(study))

@@ -23,6 +23,13 @@ test "a file and standard input give the same report" with scenarios {
   })
 }
 
+test "the comparison shows the overheating that the timetable avoids" with scenarios {
+  with_tool(() => {
+    rows = run_command("study.json").stdout.lines().map(line => line.words().list().join(" "))
+    expect rows.has("Peak winding °C 119.0 154.7") and rows.has("Minutes at or over the limit 0 42")
+  })
+}
+
 test "a feeder that's left off exits with 1" with scenarios {
   with_tool(() => {
     result = run_with("[300]", "[900]")
