@@ -93,6 +93,7 @@ pub fn Substation.new(study: Study) -> Substation {
       identical(load, uncut_kva(study.feeders[..index], minute))
     }
 
+    // None of them has had an outage to make up for.
     invariant every i, supply in supplies {
       supply.on_at == 0 and identical(supply.surge, study.feeders[i].rebound.after(0.0))
     }

@@ -83,4 +83,13 @@ proof fn nobody_is_left_off(station: Substation, all: [Interruption]) {
       is_on(station.study, station.reconnections, feeder, station.now - 1)
     }
   }
+
+  // An interruption that hasn't ended covers the last minute. This is slow to find unaided.
+  prove every it in all {
+    if it.on_at is none {
+      it.covers(it.feeder, station.now - 1)
+        and all.count(other => other.covers(it.feeder, station.now - 1)) > 0
+        and not is_on(station.study, station.reconnections, it.feeder, station.now - 1)
+    }
+  }
 }
