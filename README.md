@@ -31,10 +31,11 @@ Life used is in hours at the paper's normal rate of aging, which is at 98 °C fo
 
 | Exit code | Meaning |
 |-|-|
-| 0 | The timetable stays under the limit, and every feeder is back by the study's end. |
+| 0 | The timetable stays under the limit until the study ends, and every feeder is back by then. |
 | 1 | The report has a warning: the limit is reached anyway, or a feeder is still off. |
 | 2 | The command line or the study is wrong, or can't be read. The message says where. |
 | 3 | The report couldn't be written. |
+| 141 | The program that was reading the report stopped early, as `head` does. |
 
 ## The study file
 
@@ -49,7 +50,7 @@ It's JSON, so start from [the example](examples/winter-evening.json). Times are 
 | `limit` | `winding_celsius` for the hot spot, and optionally `oil_celsius` for the top oil. |
 | `air` | Readings, each with `at` and `celsius`, in order. They have to reach from `from` to one look-ahead past `until`. |
 | `rebounds` | Named kinds of surge. Each point of `growth` says that after `outage_minutes` off, demand is `peak_factor` times normal for `hold_minutes`. The excess then decays, with the time constant `decay_minutes`. |
-| `feeders` | Each has a `name`, the name of its `rebound`, `load_kva`, and optionally `"essential": true`. `load_kva` is the normal load at even steps through the day from midnight, so 24 values are hourly and one is constant. |
+| `feeders` | Each has a `name` that doesn't look like another's, the name of its `rebound`, `load_kva`, and optionally `"essential": true`. `load_kva` is the normal load at even steps through the day from midnight, so 24 values are hourly and one is constant. |
 | `outages` | Each has `from`, `until`, and the names of its `feeders`. Leave those out to cut them all. |
 
 Air, loads and rebounds follow straight lines between the values that are given.
@@ -86,9 +87,9 @@ These are proved for every study:
 - The peaks are the highest temperatures of any minute under those loads, and every minute that isn't
   under the limit is found. The life used is the sum of each minute's aging, for the study's paper.
 - The report is made from that timetable and that comparison, and from nothing else but the study.
-- Apart from `--help` or a wrong command line, exit code 0 means that the limit is never reached and
-  every feeder is on in the last minute. Exit code 1 means that one of those isn't so, and the report
-  has a warning. With either, the whole report was written.
+- Apart from `--help` or a wrong command line, exit code 0 means that the limit isn't reached during
+  the study and every feeder is on in its last minute. Exit code 1 means that one of those isn't so,
+  and the report has a warning. With either, the whole report was written.
 
 The proofs start from the study once it has been read, and end at the figures that go into the
 report. They use the program's own equations, so they don't show that those are right. They also
@@ -99,10 +100,11 @@ These are only tested:
   forms and figures that were worked out separately. They haven't been compared with a real
   transformer.
 - Reading the command line and the file, and accepting those that are valid.
-- Printing each figure in its place, and the wording of the warnings and notes.
+- Printing each figure in its place, the wording of the warnings, and when the notes are given.
+- That a study's time grows in step with its length.
 - That both restorations agree with a separate, plain model, on generated studies with many
-  transformers, papers and rebounds. The printed timetable, totals, warnings and notes are read back
-  and compared with the model's too.
+  transformers, papers and rebounds. The printed timetable, totals, comparison, warnings and notes
+  are read back and compared with the model's too.
 
 These are checked on every run: the file's ranges as it's read, and that the temperatures and the
 aging don't overflow. A study that fails either is refused. A year of three outages a day on 20
