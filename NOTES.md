@@ -1,40 +1,21 @@
 # Notes
 
 ## Open questions about the spec
-- **May an ordinary feeder go ahead of an essential one that doesn't fit yet?** The spec ranks only
-  "among feeders that fit", so it may. Its heat can then keep the essential feeder off for longer.
-  Nor is room kept for an essential feeder whose outage is about to end. In test/small.json, give
-  Clinic 440 kVA and Flats 200, and cut each once from 19:00. If both are due at 21:01, Clinic is back
-  at once and Flats waits 20 minutes. If Flats is due a minute sooner, Clinic never comes back. The
-  alternative is to hold an ordinary feeder back when it would stop an essential one from fitting.
-- **How far is the look-ahead?** The spec doesn't say. It's six hours unless the engineer sets it.
-  Overheating that's further off doesn't hold a feeder back, but the report warns of it if it comes
-  before the study ends.
-- **May the look-ahead count on later scheduled cuts?** It does, or a feeder would be held off for an
-  evening peak that it's going to miss. So a feeder that's too large to stay on can get a few
-  minutes of power just before its next cut. The report says when a look-ahead includes a cut.
-  The winding may be just under its limit, and still rising, when that cut is due, so a cut that's
-  minutes late can overheat it. The alternative is to look ahead as if no cut were coming.
-- **Should aging have a say in the order?** Only the temperature limit does. With a short look-ahead,
-  a timetable can run hotter and use more life than reconnecting everything at once, as the report
-  then shows. The alternative is a limit on the life used in a look-ahead.
-- **May the hot spot be cooler than the top oil?** With `k21` above 1, the standard's equations put it
-  there after the load drops: by 16 K in test/small.json's transformer, 40 minutes after a cut from
-  its rated load. The look-ahead and the report take that as it is. The alternative is never to count
-  it as cooler than the oil.
-- **Which temperature has the limit?** The winding's hot spot always does. The engineer may give one
-  for the top oil too, and then both have to hold.
+None. The six that were open are settled, and are at the end of this page.
 
 ## Rules that must always hold
-1. After I reconnect a feeder, the transformer stays under its limit for the whole look-ahead,
-   whatever else the timetable has me reconnect meanwhile.
+1. After I reconnect a feeder, the transformer stays under its temperature limit and breaks no
+   overload limit for the whole look-ahead, whatever else the timetable has me reconnect meanwhile.
 2. Among feeders that fit, essential ones go first, and then those that have been off longest.
-3. Nobody is kept in the dark when their feeder fits.
+3. Reconnections are never closer than my gap, and the gap is the only thing that keeps a feeder
+   waiting when it fits.
 4. No feeder is reconnected during one of its scheduled outages.
-5. A feeder's extra outage is exactly the whole minutes that it's off outside the schedule.
+5. A feeder's extra outage is exactly the whole minutes that it's off outside the schedule, and its
+   three causes add up to exactly that.
 6. The peaks and the insulation life that I'm shown are those of the timetable that I'm shown, and
    reconnecting everything at once is worked out in the same way.
-7. If the timetable overheats the transformer anyway, or leaves a feeder off, I'm told.
+7. If the timetable overheats the transformer anyway, breaks an overload limit at any time in the
+   study, or leaves a feeder off, I'm told.
 
 ## Other rules
 - "Under the limit" is strict, and includes the moment of reconnection. Temperatures are checked at
@@ -42,7 +23,15 @@
 - If two feeders are equal in priority, the one that's listed first goes first.
 - Feeders' names have to differ by more than spacing, invisible characters or how an accent was
   typed. Capitals count as different, and so do letters from other alphabets that look the same.
-- Several feeders may be reconnected in the same minute. Each one's look-ahead includes those before.
+- With no gap, several feeders may be reconnected in the same minute. Each one's look-ahead includes
+  those before. The first reconnection of a study waits for no gap.
+- A look-ahead's loads are those of the `look_ahead_minutes` minutes that begin with the
+  reconnection's own. A run at or over an overload limit that began earlier counts whole.
+- A minute that breaks several overload limits counts once. The warning is of the first such minute,
+  and names the first listed limit that it breaks.
+- A load that's short of a figure by less than a trillionth of it counts as that figure, since the
+  arithmetic makes 400 kVA times 2.3 a hair under 920. That goes for overload limits, for rounding
+  down to whole kVA, and for the first minute that has the peak load.
 - A feeder that never fits stays off, even an essential one. Its extra outage runs to the study's end.
 - A feeder's outages that touch or overlap are one outage. One that's still waiting when its next
   outage starts has been off since the first.
@@ -58,5 +47,22 @@
   that's too hot only at the study's very start gets a warning, but a count of 0.
 - The peaks, the aging and the warnings only cover the study. So the report says that it ends too soon
   if, in the timetable or in the comparison, a look-ahead is still running or a feeder's demand is
-  still more than 1% over normal. That doesn't change the exit code.
+  still more than 1% over normal.
 - Every day has 1,440 minutes, since South Africa has no clock changes.
+
+### Settled by the owner
+- An ordinary feeder may go ahead of an essential one that doesn't fit yet, and no room is kept for
+  an essential feeder whose outage is about to end.
+- The look-ahead is six hours unless the engineer sets it. Overheating that's further off doesn't
+  hold a feeder back, but the report warns of it if it comes before the study ends.
+- The look-ahead counts on later scheduled cuts, and the report says when one includes a cut. So a
+  feeder that's too large to stay on can get a few minutes of power just before its next cut. The
+  winding may then be just under its limit and still rising, so a cut that's late can overheat it.
+- Aging has no say in the order. With a short look-ahead, a timetable can run hotter and use more
+  life than reconnecting everything at once, as the report then shows.
+- The hot spot may be cooler than the top oil. With `k21` above 1, the standard's equations put it
+  there after the load drops: by 16 K in test/small.json's transformer, 40 minutes after a cut from
+  its rated load.
+- The winding's hot spot always has a temperature limit. The engineer may give one for the top oil
+  too, and then both have to hold.
+- "The study ends too soon" leaves the exit code alone, and a study's length has no cap.
