@@ -33,7 +33,8 @@ data Drawn {
   limit: Tens,
   oil_limit: Tens?,
   transformer: DrawnTransformer? = none,
-  tail: Tens? = none,  // if it's drawn, the study ends this soon after the last outage
+  tail: Tens? = none,     // if it's drawn, the study ends this soon after the last outage
+  closing_gap: Tens = 0,  // in single minutes
 }
 
 fn DrawnRebound.rebound(self) -> Rebound {
@@ -79,6 +80,7 @@ fn Drawn.study(self) -> Study {
     ..samples.study_of([]),
     minutes,
     look_ahead,
+    closing_gap: @closing_gap,
     transformer: @transformer.map(it => it.transformer()) else samples.transformer,
     limit: Limit {
       winding: 70.0 + 5.0 * F64(@limit),
@@ -120,6 +122,7 @@ data Model {
   slow: F64,
   breakers: List<Breaker>,
   switchings: List<Switching> = [],
+  pause: Int = 0,  // the minutes until the operator can close another breaker
 }
 
 // Returns the surge's peak factor, and the share of it that's left. Each point of growth adds a
@@ -229,6 +232,7 @@ fn Model.tick(edit self, study: Study) {
   @fast += (unit.k21 * rise - @fast) * lag(unit.k22 * unit.winding_minutes)
   @slow += ((unit.k21 - 1.0) * rise - @slow) * lag(unit.oil_minutes / unit.k22)
   @now += 1
+  if @pause > 0 { @pause -= 1 }
   @cut(study)
 }
 
@@ -250,6 +254,7 @@ fn Model.choose(self, study: Study, is_staged: Bool) -> Size? {
   }
 
   if is_staged {
+    if @pause > 0 { return none }
     ready.retain(i => @fits(study, i))
     ready.sort_by(i => (not study.feeders[i].is_essential, -@breakers[i].minutes))
   }
@@ -277,6 +282,7 @@ fn Run.of(study: Study, is_staged: Bool) -> Run {
     while model.choose(study, is_staged) is some(i) {
       order.push((i, model.now - model.breakers[i].minutes, model.now))
       model.close(i)
+      model.pause = study.closing_gap
     }
 
     model.tick(study)

@@ -1,7 +1,7 @@
 // The ways of bringing feeders back. Each returns the substation as it is at the study's end.
 import ./study { Study }
 import ./substation { Substation, stays_under_limit }
-import ./timetable { is_on }
+import ./timetable { are_apart, is_on }
 
 // Reconnects each feeder in the minute that its outage ends, however hot the transformer gets.
 pub fn all_at_once(study: Study) -> Substation {
@@ -35,20 +35,22 @@ spec fn keeps_to_the_schedule(station: Substation) -> Bool {
   }
 }
 
-// Reconnects feeders one at a time, each as soon as it fits. Several may fit in the same minute.
+// Reconnects feeders one at a time, each as soon as it fits and the gap since the last has passed.
+// With no gap, several may fit in the same minute.
 pub fn staged(study: Study) -> Substation {
   claim identical(result.study, study) and result.now == study.minutes
 
   // This is about the loads of the finished timetable, so no later reconnection spoils it.
   claim every it in result.reconnections { stays_under_limit(study, result.kva, it.on_at) }
   claim before Substation.reconnect(at, feeder) { is_first_in_line(at, feeder) }
+  claim are_apart(result.reconnections, study.closing_gap)
 
-  // Nobody is kept waiting for a minute in which their feeder fits.
-  claim before Substation.pass_minute(at) { nobody_is_ready(at) }
+  // Only the gap keeps anybody waiting for a minute in which their feeder fits.
+  claim before Substation.pass_minute(at) { at.is_in_gap() or nobody_is_ready(at) }
 
   var station = Substation.new(study)
   while station.now < study.minutes {
-    while next_feeder(station) is some(feeder) {
+    while not station.is_in_gap() and next_feeder(station) is some(feeder) {
       invariant every it in station.reconnections {
         stays_under_limit(study, station.kva, it.on_at)
       }

@@ -51,7 +51,6 @@ test "a feeder that's still waiting at its next outage has been off since the fi
   expect order(station) == "A@200 B@200" and station.reconnections[0].off_at == 0
 }
 
-// NOTES.md has an open question about this.
 test "the look-ahead counts on the next scheduled cut" {
   study = study_of([feeder("A", 400.0, [(0, 120)]), feeder("C", 900.0, [(0, 120), (130, 200)])])
   expect order(staged(study)) == "A@120 C@127"
@@ -67,4 +66,32 @@ test "the oil's limit holds a feeder back too" {
 test "nothing is reconnected while the feeders that stayed on overheat the transformer" {
   study = study_of([feeder("A", 1300.0, []), essential(feeder("B", 1.0, [(0, 60)]))])
   expect order(staged(study)) == ""
+}
+
+test "reconnections keep their gap, and those that fit then are ranked afresh" {
+  feeders = [
+    feeder("A", 10.0, [(30, 60)]),
+    feeder("B", 10.0, [(0, 60)]),
+    essential(feeder("C", 10.0, [(0, 61)])),
+  ]
+  (closing_gap, expected) = each(
+    (0, "B@60 A@60 C@61"),
+    (1, "B@60 C@61 A@62"),
+    (5, "B@60 C@65 A@70"),
+    (Int.max_value(), "B@60"),
+  )
+  study = Study { ..study_of(feeders), closing_gap }
+  expect order(staged(study)) == expected
+  expect order(all_at_once(study)) == "A@60 B@60 C@61"
+}
+
+test "neither a cut nor the study's start begins a gap, and a cut doesn't wait for one" {
+  feeders = [
+    feeder("A", 10.0, [(0, 2)]),
+    feeder("B", 10.0, [(1, 300)]),
+    feeder("C", 10.0, [(3, 9)]),
+  ]
+  study = Study { ..study_of(feeders), closing_gap: 30 }
+  station = staged(study)
+  expect order(station) == "A@2 C@32 B@300" and station.reconnections[1].off_at == 3
 }

@@ -1,6 +1,6 @@
 // All that the engineer has told us, after it has been checked. A time is a count of minutes from
 // the study's start, and minute m lasts from time m to time m + 1.
-import ./clock { LocalTime, minutes_per_day }
+import ./clock { LocalTime, Minutes, minutes_per_day }
 import ./rebound { Rebound }
 import ./schedule { Schedule, covers }
 import ./thermal { Limit, Transformer }
@@ -17,6 +17,7 @@ pub data Study {
   start: LocalTime,
   minutes: Size,
   look_ahead: Size,
+  closing_gap: Minutes = 0,  // the least time from one reconnection to the next
   transformer: Transformer,
   limit: Limit,
   air: List<F64>,  // for each minute, as far as the last look-ahead reaches

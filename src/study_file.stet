@@ -1,7 +1,7 @@
 // Reads the engineer's JSON file, checks that its parts agree, and turns it into a Study.
 import json { Json }
 import unicode
-import ./clock { LocalTime, minutes_per_day }
+import ./clock { LocalTime, Minutes, minutes_per_day }
 import ./curve { Curve, Point }
 import ./rebound { NotNegative, Rebound }
 import ./schedule { Outage, Schedule }
@@ -20,6 +20,7 @@ data StudyFile {
   from: LocalTime,
   until: LocalTime,
   look_ahead_minutes: LookAhead = 360,
+  minutes_between_closings: Minutes = 0,
   transformer: Transformer,
   limit: Limit,
   air: List<Reading>,
@@ -51,6 +52,7 @@ pub fn parse(source: [u8]) -> Study {
     start: file.from,
     minutes,
     look_ahead: file.look_ahead_minutes,
+    closing_gap: file.minutes_between_closings,
     transformer: file.transformer,
     limit: file.limit,
     air: file.air_by_minute(minutes + file.look_ahead_minutes),

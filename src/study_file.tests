@@ -37,6 +37,21 @@ test "a limit for the oil is kept" {
   expect study.limit == Limit { winding: 120.0, oil: 95.0 }
 }
 
+// Returns why the sample is refused if it has this gap between closings.
+fn refusal_of_gap(gap: Str) -> Text {
+  refusal(`"limit"`, `"minutes_between_closings": ` + gap + `, "limit"`)
+}
+
+test "the gap between closings is a whole number from 0, and is 0 if it's left out" {
+  expect parse(samples.file).closing_gap == 0
+  expect parse(
+    samples.file.replace(`"limit"`, `"minutes_between_closings": 5, "limit"`)
+  ).closing_gap == 5
+  expect refusal_of_gap(each("0", "9223372036854775807")) == "accepted"
+  expect refusal_of_gap("-1") == `"minutes_between_closings": can't be negative`
+  expect refusal_of_gap(each("1.5", `"5"`, "null")).starts_with(`"minutes_between_closings"`)
+}
+
 // The sample with a third feeder, Shops, which has a rebound of its own.
 fn with_shops(second_outage_cuts: Str) -> Text {
   growth = `"growth": [{"outage_minutes": 90, "peak_factor": 1.5, "hold_minutes": 5}]`

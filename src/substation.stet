@@ -4,7 +4,7 @@ import ./rebound { Surge }
 import ./study { Feeder, Study }
 import ./thermal { Heat }
 import ./timetable {
-  Reconnection, closings, is_on, kva_at, last_closed_at, last_surge, lasts, uncut_kva,
+  Reconnection, are_apart, closings, is_on, kva_at, last_closed_at, last_surge, lasts, uncut_kva,
 }
 
 // A stretch of time in which a feeder is on. It lasts until the feeder's next scheduled cut.
@@ -31,6 +31,7 @@ pub type Substation {
       and it.on_at < min(@study.minutes, @supplies[it.feeder].off_at)
       and not @study.feeders[it.feeder].is_scheduled_off(it.on_at)
   }
+  claim are_apart(@reconnections, 0)
   claim every feeder, supply in @supplies {
     every minute in 0..@kva.size {
       is_accounted_for(@study, @reconnections, feeder, supply.off_at, minute)
@@ -170,6 +171,13 @@ pub fn Substation.is_waiting(self, feeder: Size) -> Bool {
   }
 
   @off_at(feeder) <= @now and not @study.feeders[feeder].is_scheduled_off(@now)
+}
+
+// True if the last reconnection was too recent for there to be another now.
+pub fn Substation.is_in_gap(self) -> Bool {
+  claim result == any it in @reconnections { @now - it.on_at < @study.closing_gap }
+
+  @reconnections.last() is some(last) and @now - last.on_at < @study.closing_gap
 }
 
 // Returns the supply that a waiting feeder would have if it were reconnected now.

@@ -6,6 +6,13 @@ import ./study { Feeder, Study }
 // A feeder, by its place in the study, that went off and was brought back.
 pub data Reconnection { feeder: Size, off_at: Size, on_at: Size }
 
+// Each reconnection comes at least `gap` minutes after every one that's listed before it.
+pub spec fn are_apart(timetable: [Reconnection], gap: Int) -> Bool {
+  every later in 0..timetable.size {
+    every earlier in 0..later { timetable[later].on_at - timetable[earlier].on_at >= gap }
+  }
+}
+
 // A breaker that's closed at `closed_at` is closed in `minute` too, as no cut comes between.
 pub spec fn lasts(feeder: Feeder, closed_at: Size, minute: Size) -> Bool {
   closed_at <= minute and every at in closed_at..=minute { not feeder.is_scheduled_off(at) }
