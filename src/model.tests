@@ -1,6 +1,7 @@
 // A slow, plain model of the whole program, to compare it with on generated studies. It keeps a
 // breaker for each feeder, and looks ahead by running a copy of itself. It calls none of the code.
 import ./outcome { Outcome }
+import ./overload { Overload }
 import ./rebound { Growth, Rebound }
 import ./report
 import ./restoration
@@ -17,6 +18,7 @@ type Notch = Int where 0 <= it <= 3
 data DrawnOutage { start: Tens, length: Tens }
 data DrawnGrowth { gap: Tens, peak: Notch, hold: Notch }
 data DrawnRebound { first: DrawnGrowth, later: [DrawnGrowth?; 2], decay: Notch }
+data DrawnOverload { level: Tens, minutes: Tens }
 data DrawnTransformer { notches: [Notch; 11], paper: Paper }
 
 // Where no rebound or transformer is drawn, the sample's is used.
@@ -33,7 +35,8 @@ data Drawn {
   limit: Tens,
   oil_limit: Tens?,
   transformer: DrawnTransformer? = none,
-  tail: Tens? = none,     // if it's drawn, the study ends this soon after the last outage
+  tail: Tens? = none,  // if it's drawn, the study ends this soon after the last outage
+  overloads: [DrawnOverload?; 2] = [none, none],
   closing_gap: Tens = 0,  // in single minutes
 }
 
@@ -76,6 +79,7 @@ fn Drawn.study(self) -> Study {
   last_end =
     feeders.flat_map(feeder => feeder.schedule.outages.map(outage => outage.end)).max() else 0
   minutes = @tail.map(tail => last_end + 1 + 5 * tail) else 200
+  usual_kva = feeders.sum(feeder => feeder.daily_kva[0])
   Study {
     ..samples.study_of([]),
     minutes,
@@ -86,6 +90,9 @@ fn Drawn.study(self) -> Study {
       winding: 70.0 + 5.0 * F64(@limit),
       oil: @oil_limit.map(tens => 45.0 + 3.0 * F64(tens)),
     },
+    overloads: @overloads.filter_map(it => it).map(it => {
+      Overload { kva: usual_kva * (0.9 + 0.1 * F64(it.level)) + 1.0, minutes: 3 * it.minutes }
+    }),
     air: List.filled_by(minutes + look_ahead, minute => air_at(minute)),
     feeders,
   }
@@ -122,7 +129,8 @@ data Model {
   slow: F64,
   breakers: List<Breaker>,
   switchings: List<Switching> = [],
-  pause: Int = 0,  // the minutes until the operator can close another breaker
+  loads: List<F64> = [],  // of each minute so far
+  pause: Int = 0,         // the minutes until the operator can close another breaker
 }
 
 // Returns the surge's peak factor, and the share of it that's left. Each point of growth adds a
@@ -226,6 +234,7 @@ fn Model.tick(edit self, study: Study) {
     breaker.minutes += 1
   }
 
+  @loads.push(kva)
   unit = study.transformer
   (oil_rise, rise) = rises(unit, kva)
   @oil += (air_at(@now) + oil_rise - @oil) * lag(unit.k11 * unit.oil_minutes)
@@ -236,15 +245,26 @@ fn Model.tick(edit self, study: Study) {
   @cut(study)
 }
 
-fn Model.fits(self, study: Study, i: Size) -> Bool {
+// Returns the first limit that the minute just gone has broken.
+fn Model.broken_limit(self, study: Study) -> Overload? {
+  study.overloads.first_where(limit => {
+    @loads.size > limit.minutes
+      and @loads.last_items(limit.minutes + 1).all(kva => kva > limit.kva - 1e-9)
+  })
+}
+
+// Returns what closing this breaker would run into, or "nothing".
+fn Model.obstacle(self, study: Study, i: Size) -> Text {
   var trial = copy self
   trial.close(i)
+  var is_cool = trial.is_cool(study)
   for _ in 0..study.look_ahead {
-    if not trial.is_cool(study) { return false }
     trial.tick(study)
+    if trial.broken_limit(study) is not none { return "load" }
+    is_cool = is_cool and trial.is_cool(study)
   }
 
-  trial.is_cool(study)
+  if is_cool { "nothing" } else { "heat" }
 }
 
 fn Model.choose(self, study: Study, is_staged: Bool) -> Size? {
@@ -255,7 +275,7 @@ fn Model.choose(self, study: Study, is_staged: Bool) -> Size? {
 
   if is_staged {
     if @pause > 0 { return none }
-    ready.retain(i => @fits(study, i))
+    ready.retain(i => @obstacle(study, i) == "nothing")
     ready.sort_by(i => (not study.feeders[i].is_essential, -@breakers[i].minutes))
   }
 
@@ -450,6 +470,33 @@ test "the timetable matches the model's when the limit is tight" {
     limit: each(0..13),
     oil_limit: none,
     transformer: each(none, DrawnTransformer { notches: [0; 11], paper: :upgraded }),
+  }
+
+  check_against_model(drawn.study(), is_staged: true)
+}
+
+// Generated studies seldom have load, heat and the gap all holding feeders back.
+test "the timetable matches the model's when every limit is tight" {
+  cut_once: [DrawnOutage?; 2] = [DrawnOutage { start: 0, length: 10 }, none]
+  cut_twice: [DrawnOutage?; 2] = [
+    DrawnOutage { start: 1, length: 8 },
+    DrawnOutage { start: 9, length: 2 },
+  ]
+  drawn = Drawn {
+    feeders: [
+      DrawnFeeder { is_essential: false, load: 7, outages: cut_once },
+      DrawnFeeder { is_essential: false, load: 6, outages: cut_twice },
+      DrawnFeeder { is_essential: true, load: 5, outages: cut_once },
+      DrawnFeeder { is_essential: false, load: 1, outages: cut_once },
+    ],
+    look_ahead: each(1, 6),
+    limit: each(7, 12),
+    oil_limit: none,
+    overloads: [
+      DrawnOverload { level: each(3, 6), minutes: each(1, 4, 9) },
+      DrawnOverload { level: 9, minutes: 0 },
+    ],
+    closing_gap: each(0, 1, 4),
   }
 
   check_against_model(drawn.study(), is_staged: true)

@@ -1,6 +1,6 @@
 // The ways of bringing feeders back. Each returns the substation as it is at the study's end.
 import ./study { Study }
-import ./substation { Substation, stays_under_limit }
+import ./substation { Substation, keeps_to_overloads, stays_under_limit }
 import ./timetable { are_apart, is_on }
 
 // Reconnects each feeder in the minute that its outage ends, however hot the transformer gets.
@@ -40,8 +40,9 @@ spec fn keeps_to_the_schedule(station: Substation) -> Bool {
 pub fn staged(study: Study) -> Substation {
   claim identical(result.study, study) and result.now == study.minutes
 
-  // This is about the loads of the finished timetable, so no later reconnection spoils it.
+  // These are about the loads of the finished timetable, so no later reconnection spoils them.
   claim every it in result.reconnections { stays_under_limit(study, result.kva, it.on_at) }
+  claim every it in result.reconnections { keeps_to_overloads(study, result.kva, it.on_at) }
   claim before Substation.reconnect(at, feeder) { is_first_in_line(at, feeder) }
   claim are_apart(result.reconnections, study.closing_gap)
 
@@ -55,6 +56,10 @@ pub fn staged(study: Study) -> Substation {
         stays_under_limit(study, station.kva, it.on_at)
       }
 
+      invariant every it in station.reconnections {
+        keeps_to_overloads(study, station.kva, it.on_at)
+      }
+
       station.reconnect(feeder)
     }
 
@@ -66,6 +71,7 @@ pub fn staged(study: Study) -> Substation {
 
 spec fn is_ready(station: Substation, feeder: Size) -> Bool {
   station.is_waiting(feeder)
+    and keeps_to_overloads(station.study, station.kva_with(feeder), station.now)
     and stays_under_limit(station.study, station.kva_with(feeder), station.now)
 }
 

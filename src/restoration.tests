@@ -1,3 +1,4 @@
+import ./overload { Overload }
 import ./samples { feeder, study_of }
 import ./study { Feeder }
 import ./thermal { Limit }
@@ -94,4 +95,33 @@ test "neither a cut nor the study's start begins a gap, and a cut doesn't wait f
   study = Study { ..study_of(feeders), closing_gap: 30 }
   station = staged(study)
   expect order(station) == "A@2 C@32 B@300" and station.reconnections[1].off_at == 3
+}
+
+fn limited_to(kva: F64, minutes: Size, study: Study) -> Study {
+  Study { ..study, overloads: [Overload { kva, minutes }] }
+}
+
+// After an hour off, a feeder takes twice its load for 11 minutes, and less in the next.
+test "a feeder waits until the load would be under a limit of no minutes" {
+  study = study_of([feeder("A", 100.0, [(0, 60)]), feeder("B", 100.0, [(5, 65)])])
+  expect order(staged(limited_to(400.1, 0, study))) == "A@60 B@65"
+  expect order(staged(limited_to(400.0, 0, study))) == "A@60 B@71"
+  expect order(all_at_once(limited_to(400.0, 0, study))) == "A@60 B@65"
+}
+
+test "a run that began before the look-ahead counts whole" {
+  study = study_of([feeder("A", 100.0, [(0, 60)]), feeder("B", 1.0, [(0, 70)])])
+  expect order(staged(limited_to(200.0, 11, study))) == "A@60 B@70"
+
+  // B would stretch A's run by a minute.
+  heavier = study_of([feeder("A", 100.0, [(0, 60)]), feeder("B", 3.0, [(0, 70)])])
+  expect order(staged(limited_to(200.0, 11, heavier))) == "A@60 B@72"
+}
+
+test "a look-ahead's loads end one minute before its last temperature" {
+  spike_at = each(179, 180)
+  var other = feeder("B", 0.0, [])
+  other.daily_kva[spike_at] = 500.0
+  study = limited_to(505.0, 0, study_of([feeder("A", 10.0, [(0, 60)]), other]))
+  expect order(staged(study)) == if spike_at == 179 { "A@180" } else { "A@60" }
 }

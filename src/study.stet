@@ -1,6 +1,7 @@
 // All that the engineer has told us, after it has been checked. A time is a count of minutes from
 // the study's start, and minute m lasts from time m to time m + 1.
 import ./clock { LocalTime, Minutes, minutes_per_day }
+import ./overload { Overload }
 import ./rebound { Rebound }
 import ./schedule { Schedule, covers }
 import ./thermal { Limit, Transformer }
@@ -20,6 +21,7 @@ pub data Study {
   closing_gap: Minutes = 0,  // the least time from one reconnection to the next
   transformer: Transformer,
   limit: Limit,
+  overloads: List<Overload> = [],
   air: List<F64>,  // for each minute, as far as the last look-ahead reaches
   feeders: List<Feeder>,
 } where minutes > 0, air.size == minutes + look_ahead

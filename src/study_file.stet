@@ -3,6 +3,7 @@ import json { Json }
 import unicode
 import ./clock { LocalTime, Minutes, minutes_per_day }
 import ./curve { Curve, Point }
+import ./overload { Overload }
 import ./rebound { NotNegative, Rebound }
 import ./schedule { Outage, Schedule }
 import ./study { Feeder, Study }
@@ -22,13 +23,14 @@ data StudyFile {
   look_ahead_minutes: LookAhead = 360,
   minutes_between_closings: Minutes = 0,
   transformer: Transformer,
-  limit: Limit,
+  limit: LimitEntry,
   air: List<Reading>,
   rebounds: Map<Text, Rebound>,
   feeders: List<FeederEntry>,
   outages: List<OutageEntry>,
 }
 
+data LimitEntry { winding_celsius: F64, oil_celsius: F64? = none, overloads: List<Overload> = [] }
 data Reading { at: LocalTime, celsius: AirCelsius }
 data FeederEntry { name: Name, essential: Bool = false, load_kva: DailyLoad, rebound: Text }
 
@@ -54,7 +56,8 @@ pub fn parse(source: [u8]) -> Study {
     look_ahead: file.look_ahead_minutes,
     closing_gap: file.minutes_between_closings,
     transformer: file.transformer,
-    limit: file.limit,
+    limit: Limit { winding: file.limit.winding_celsius, oil: file.limit.oil_celsius },
+    overloads: file.limit.overloads,
     air: file.air_by_minute(minutes + file.look_ahead_minutes),
     feeders: List.filled_by(file.feeders.size, index => file.feeder(index)),
   }

@@ -52,6 +52,36 @@ test "the gap between closings is a whole number from 0, and is 0 if it's left o
   expect refusal_of_gap(each("1.5", `"5"`, "null")).starts_with(`"minutes_between_closings"`)
 }
 
+fn with_overloads(list: Str) -> Text {
+  samples.file.replace(`celsius": 120`, `celsius": 120, "overloads": ` + list)
+}
+
+test "overload limits are kept in their order, and may be empty or left out" {
+  study = parse(with_overloads(`[{"kva": 1800, "minutes": 0}, {"kva": 0.5, "minutes": 30}]`))
+  expect study.overloads
+    == [Overload { kva: 1800.0, minutes: 0 }, Overload { kva: 0.5, minutes: 30 }]
+  expect parse(with_overloads("[]")).overloads == [] and parse(samples.file).overloads == []
+}
+
+test "a wrong overload limit is refused by its place" {
+  (second, place) = each(
+    (`{"kva": 0, "minutes": 5}`, "kva"),
+    (`{"kva": -1, "minutes": 5}`, "kva"),
+    (`{"kva": 1e999, "minutes": 5}`, "kva"),
+    (`{"minutes": 5}`, "kva"),
+    (`{"kva": 9, "minutes": -1}`, "minutes"),
+    (`{"kva": 9, "minutes": 1.5}`, "minutes"),
+    (`{"kva": 9}`, "minutes"),
+  )
+  message = refusal(samples.file, with_overloads(`[{"kva": 9, "minutes": 0}, ` + second + "]"))
+  expect message.starts_with("\"limit.overloads[1].{place}\"")
+}
+
+test "an overload limit can't have other fields" {
+  expect refusal(samples.file, with_overloads(`[{"kva": 9, "minutes": 5, "seconds": 1}]`))
+    .starts_with(`"limit.overloads[0]": line 10`)
+}
+
 // The sample with a third feeder, Shops, which has a rebound of its own.
 fn with_shops(second_outage_cuts: Str) -> Text {
   growth = `"growth": [{"outage_minutes": 90, "peak_factor": 1.5, "hold_minutes": 5}]`

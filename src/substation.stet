@@ -1,5 +1,6 @@
 // A substation as it goes through a study, a minute at a time. The scheduled cuts happen by
 // themselves, and the caller decides when each feeder is reconnected.
+import ./overload { are_runs, breaks_any, count_minute }
 import ./rebound { Surge }
 import ./study { Feeder, Study }
 import ./thermal { Heat }
@@ -17,6 +18,7 @@ pub type Substation {
   // The transformer's load in each minute. From `now` on, it's what the load will be unless
   // another feeder is reconnected.
   pub readonly kva: List<F64>,
+  runs: List<Size>,  // the minutes in a row that the load has been at or over each overload limit
   supplies: List<Supply>,  // each feeder's latest
   pub readonly reconnections: List<Reconnection>,
 }
@@ -24,6 +26,7 @@ pub type Substation {
   claim @supplies.size == @study.feeders.size
   claim every supply in @supplies { supply.off_at <= @kva.size }
   claim identical(@heat, heat_at(@study, @kva, @now))
+  claim are_runs(@runs, @study.overloads, @kva, @now)
   // No feeder is reconnected during one of its scheduled outages.
   claim every it in @reconnections {
     it.feeder < @study.feeders.size
@@ -73,6 +76,11 @@ pub spec fn stays_under_limit(study: Study, kva: [F64], time: Int) -> Bool {
   every later in time..=time + study.look_ahead { study.limit.allows(heat_at(study, kva, later)) }
 }
 
+// Under these loads, no minute of a look-ahead from `time` breaks an overload limit.
+pub spec fn keeps_to_overloads(study: Study, kva: [F64], time: Int) -> Bool {
+  every minute in time..time + study.look_ahead { not breaks_any(study.overloads, kva, minute) }
+}
+
 // Later loads don't change the heat at an earlier time.
 proof fn past_is_settled(study: Study, a: [F64], b: [F64], time: Int) {
   require a.size == b.size,
@@ -115,7 +123,15 @@ pub fn Substation.new(study: Study) -> Substation {
     supplies.push(supply)
   }
 
-  Substation { study, now: 0, heat: starting_heat(study), kva, supplies, reconnections: [] }
+  Substation {
+    study,
+    now: 0,
+    heat: starting_heat(study),
+    kva,
+    runs: List.filled(study.overloads.size, 0),
+    supplies,
+    reconnections: [],
+  }
 }
 
 // The transformer is taken to have settled at the load and the air of the study's first minute.
@@ -196,9 +212,42 @@ pub spec fn Substation.kva_with(self, feeder: Size) -> [F64] {
   with_demand(@kva, @study.feeders[feeder], @next_supply(feeder))
 }
 
-// The look-ahead. A waiting feeder fits if, with it reconnected now and no other after it, the
-// transformer is under the limit now and after each minute of the look-ahead.
+// Returns the load in one minute from now on, if this feeder had this supply too.
+fn Substation.trial_kva(self, feeder: Size, supply: Supply, minute: Size) -> F64 {
+  if minute >= supply.off_at { return @kva[minute] }
+  @kva[minute] + supply.demand(@study.feeders[feeder], minute)
+}
+
+// The look-ahead, which has a waiting feeder reconnected now and no other after it.
 pub fn Substation.fits(self, feeder: Size) -> Bool {
+  proved require @now < @study.minutes, feeder < @study.feeders.size, @is_waiting(feeder)
+
+  @fits_load(feeder) and @fits_heat(feeder)
+}
+
+// True if no minute of the look-ahead breaks an overload limit.
+pub fn Substation.fits_load(self, feeder: Size) -> Bool {
+  proved require @now < @study.minutes, feeder < @study.feeders.size, @is_waiting(feeder)
+
+  claim result == keeps_to_overloads(@study, @kva_with(feeder), @now)
+
+  if @study.overloads.is_empty() { return true }
+  supply = @next_supply(feeder)
+  spec trial = @kva_with(feeder)
+  var runs = copy @runs
+  for minute in @now..@now + @study.look_ahead {
+    invariant are_runs(runs, @study.overloads, trial, minute)
+    invariant every earlier in @now..minute { not breaks_any(@study.overloads, trial, earlier) }
+
+    kva = @trial_kva(feeder, supply, minute)
+    if count_minute(edit runs, @study.overloads, kva) is not none { return false }
+  }
+
+  true
+}
+
+// True if the transformer is under its limit now and after each minute of the look-ahead.
+pub fn Substation.fits_heat(self, feeder: Size) -> Bool {
   proved require @now < @study.minutes, feeder < @study.feeders.size, @is_waiting(feeder)
 
   claim result == stays_under_limit(@study, @kva_with(feeder), @now)
@@ -212,9 +261,7 @@ pub fn Substation.fits(self, feeder: Size) -> Bool {
     invariant every time in @now..minute { @study.limit.allows(heat_at(@study, trial, time)) }
 
     if not @study.limit.allows(heat) { return false }
-    var kva = @kva[minute]
-    if minute < supply.off_at { kva += supply.demand(@study.feeders[feeder], minute) }
-    heat = @study.transformer.step(heat, kva, @study.air[minute])
+    heat = @study.transformer.step(heat, @trial_kva(feeder, supply, minute), @study.air[minute])
   }
 
   @study.limit.allows(heat)
@@ -251,6 +298,7 @@ pub fn Substation.pass_minute(edit self) {
   require @now < @study.minutes
 
   @heat = @study.transformer.step(@heat, @kva[@now], @study.air[@now])
+  _ = count_minute(edit @runs, @study.overloads, @kva[@now])
   @now += 1
 }
 

@@ -71,11 +71,6 @@ pub fn Paper.aging_rate(self, winding: F64) -> F64 {
 
 pub data Limit { winding: F64, oil: F64? = none }
 
-pub Limit is Json {
-  winding as "winding_celsius"
-  oil as "oil_celsius"
-}
-
 // A temperature that's exactly at the limit isn't under it, and nor is one that has overflowed.
 pub fn Limit.allows(self, heat: Heat) -> Bool {
   claim result
