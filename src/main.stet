@@ -4,14 +4,14 @@
 import cli
 import io
 import system
-import ./outcome { Outcome, is_cool_and_restored }
+import ./outcome { Outcome, is_safe_and_restored }
 import ./report
 import ./restoration
 import ./study_file
 
 // Plans the order in which to reconnect feeders after scheduled outages, so that the transformer
-// stays under its temperature limit. Reads a study in JSON from FILE, or from standard input.
-// Exits with 1 if the timetable reaches the limit anyway or leaves a feeder off.
+// keeps to its temperature and overload limits. Reads a study in JSON from FILE, or from standard
+// input. Exits with 1 if the timetable doesn't keep to them anyway, or leaves a feeder off.
 data Options { file: cli.File? }
 
 Options is cli.Cli { file as "FILE" }
@@ -27,7 +27,7 @@ data Answer { report: Text, exit: Exit }
 
 fn answer(source: [u8]) -> Answer {
   claim if succeeds and study_file.parse(source) returns study {
-    result.exit == if is_cool_and_restored(restoration.staged(study)) { :sound } else { :warned }
+    result.exit == if is_safe_and_restored(restoration.staged(study)) { :sound } else { :warned }
   }
 
   claim if succeeds and result.exit is :warned { result.report.contains("WARNING") }

@@ -44,6 +44,27 @@ test "overheating exits with 1" with scenarios {
   })
 }
 
+// Clinic is on for the 420 minutes from 21:00 to the end, which is past the last look-ahead.
+test "breaking an overload limit exits with 1, though all else is well" with scenarios {
+  (minutes, exit_code, verdict) = each(
+    (420, 0, "This timetable keeps to its overload limits."),
+    (
+      419,
+      1,
+      "WARNING: this timetable first breaks an overload limit (1 kVA, 419 min) at 2027-01-08 03:59.",
+    ),
+  )
+  input = samples.file
+    .replace("04:00", "06:00")
+    .replace("02:00", "04:00")
+    .replace(`celsius": 120`, `celsius": 120, "overloads": [{"kva": 1, "minutes": ` + "{minutes}}]")
+  with_tool(() => {
+    result = run_command("", input)
+    expect result.exit_code == exit_code and result.stdout.count("WARNING") == exit_code
+    expect result.stdout.contains("stays under the limit (winding 120 °C).\n{verdict}\n")
+  })
+}
+
 test "bad input exits with 2, and prints no report" with scenarios {
   with_tool(() => {
     expect run_command("x") == refused(`"x": no such file or folder`)

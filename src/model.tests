@@ -289,6 +289,8 @@ data Run {
   windings: List<F64>,
   oils: List<F64>,
   hot_times: List<Int>,
+  // each minute that breaks an overload limit, and the first it breaks
+  broken: List<(Int, Overload)>,
   life: F64,
 }
 
@@ -296,6 +298,7 @@ fn Run.of(study: Study, is_staged: Bool) -> Run {
   var model = Model.new(study)
   var order = List<(Int, Int, Int)>(), hot_times = List<Int>(), life = 0.0
   var windings: List<F64> = [model.winding()], oils: List<F64> = [model.oil]
+  var broken = List<(Int, Overload)>()
   if not model.is_cool(study) { hot_times.push(0) }
   model.cut(study)
   while model.now < study.minutes {
@@ -310,9 +313,10 @@ fn Run.of(study: Study, is_staged: Bool) -> Run {
     oils.push(model.oil)
     life += aging(study.transformer.paper, model.winding())
     if not model.is_cool(study) { hot_times.push(model.now) }
+    if model.broken_limit(study) is some(limit) { broken.push((model.now - 1, limit)) }
   }
 
-  Run { model, order, windings, oils, hot_times, life }
+  Run { model, order, windings, oils, hot_times, broken, life }
 }
 
 // A longer study would show more of what a reconnection does.
@@ -325,23 +329,27 @@ fn Run.is_unfinished(self, study: Study) -> Bool {
   @order.any(((_, _, on_at)) => study.minutes - on_at < study.look_ahead)
 }
 
-fn highest(temperatures: [F64]) -> F64 { temperatures.max_by(it => it) else panic("never empty") }
+fn highest(values: [F64]) -> F64 { values.max_by(it => it) else panic("never empty") }
 
 fn check_outcome(actual: Outcome, run: Run) {
   for time, winding in run.windings { expect actual.heats[time].winding().is_near(winding, 1e-6) }
   expect actual.interruptions.filter_map(
     it => it.on_at.map(at => (Int(it.feeder), Int(it.off_at), Int(at)))
   ) == run.order
-  expect actual.winding_peak.celsius.is_near(highest(run.windings), 1e-6)
-  expect actual.oil_peak.celsius.is_near(highest(run.oils), 1e-6)
+  expect actual.winding_peak.value.is_near(highest(run.windings), 1e-6)
+  expect actual.oil_peak.value.is_near(highest(run.oils), 1e-6)
   expect actual.life_used_minutes.is_near(run.life, run.life * 1e-6)
   expect actual.overheated_at.map(it => Int(it)) == run.hot_times
+  expect actual.breaches.map(it => Int(it.minute)) == run.broken.map(it => it.0)
   for i, breaker in run.model.breakers {
     expect actual.extra_minutes(i) == breaker.extra
     expect actual.still_off().any(it => it.feeder == i) == not breaker.is_on
   }
 
-  expect actual.is_sound() == (run.hot_times.is_empty() and run.model.breakers.all(it => it.is_on))
+  expect actual.is_sound()
+    == (run.hot_times.is_empty()
+      and run.broken.is_empty()
+      and run.model.breakers.all(it => it.is_on))
 }
 
 // Checks the report that has this restoration as its timetable, and the other as its comparison.
@@ -370,14 +378,17 @@ fn is_rounded_down(printed: Str, celsius: F64) -> Bool {
   printed.to_float() is some(shown) and -1e-6 <= celsius - shown <= 0.1 + 1e-6
 }
 
+fn whole(kva: F64) -> Text { "{(kva + 1e-9).floor()}" }
+
 fn check_printed_timetable(lines: [Str], model: Model) {
   rows = lines[2..]  // after the title, and the headings or the words for an empty timetable
   expect rows.size == model.switchings.size
   for i, it in model.switchings {
     cells = rows[i].words().list()
     expect cells[..4].join(" ") == "{clock(it.at)} {it.action} F{it.feeder}"
-    expect is_rounded_down(cells[4], it.oil) and is_rounded_down(cells[5], it.winding)
-    expect cells[6..].join(" ") == it.minutes.map(minutes => "{minutes}").join(" ")
+    expect cells[4] == whole(model.loads[it.at])
+    expect is_rounded_down(cells[5], it.oil) and is_rounded_down(cells[6], it.winding)
+    expect cells[7..].join(" ") == it.minutes.map(minutes => "{minutes}").join(" ")
   }
 }
 
@@ -399,6 +410,10 @@ fn check_printed_column(lines: [Str], column: Size, run: Run) {
   expect cells[4] == "{run.hot_times.count(time => time > 0)}"
   hours = run.life / 60.0
   expect cells[5].to_float() is some(shown) and shown.is_near(hours, 0.005 + hours * 1e-6)
+  peak_kva = highest(run.model.loads)
+  expect cells[6] == whole(peak_kva)
+  expect run.model.loads.find_where(kva => kva > peak_kva - 1e-9).map(at => clock(at)) == cells[7]
+  expect cells[8] == "{run.broken.size}"
 }
 
 // Rounding decides which minute of a level stretch is the highest, so any of them will do.
@@ -418,6 +433,15 @@ fn check_printed_verdict(lines: [Str], study: Study, runs: [Run]) {
     expected.push("That's outside every look-ahead, and comes from feeders that are already on.")
   } else {
     expected.push("This timetable stays under the limit ({limit}).")
+  }
+
+  if runs[0].broken.first() is some((minute, broken)) {
+    named = "{broken.kva} kVA, {broken.minutes} min"
+    expected.push(
+      "WARNING: this timetable first breaks an overload limit ({named}) at {clock(minute)}."
+    )
+  } else if study.overloads.size > 0 {
+    expected.push("This timetable keeps to its overload limits.")
   }
 
   for i, breaker in model.breakers {

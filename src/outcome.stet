@@ -1,22 +1,29 @@
 // What a restoration did to the transformer and to the customers.
 part proofs/outcome
 
+import ./overload { Overload, are_runs, breaks, breaks_any, count_minute, reaches }
 import ./study { Study }
 import ./substation { Substation, heat_at }
 import ./thermal { Heat }
 import ./timetable { extra_outage, is_on }
 
-pub data Peak { celsius: F64, minute: Size }
+pub data Peak { value: F64, minute: Size }
+
+// A minute that breaks an overload limit, and the place in the study of the first that it breaks.
+pub data Breach { minute: Size, limit: Size }
 
 // A stretch of time in which a feeder was off. `on_at` is none if it's still off at the end.
 pub data Interruption { feeder: Size, off_at: Size, on_at: Size?, extra_minutes: Size }
 
 pub data Outcome {
   heats: List<Heat>,  // at each time from the study's start to its end, inclusive
+  loads: List<F64>,   // in each minute of the study
   winding_peak: Peak,
   oil_peak: Peak,
+  load_peak: Peak,
   life_used_minutes: F64,
   overheated_at: List<Size>,          // the times at which the transformer wasn't under its limit
+  breaches: List<Breach>,             // in order of time
   interruptions: List<Interruption>,  // in the order that they ended
   ends_too_soon: Bool,                // to show all that its reconnections do
 }
@@ -37,6 +44,12 @@ pub fn Outcome.of(station: Substation) -> Outcome {
       result.overheated_at.has(time)
         == not station.study.limit.allows(heat_at(station.study, station.kva, time))
     }
+  }
+
+  claim if succeeds { identical(result.loads, station.kva[..station.now]) }
+  claim if succeeds { is_peak_of(result.load_peak, result.loads) }
+  claim if succeeds {
+    are_breaches(result.breaches, station.study.overloads, station.kva, station.now)
   }
 
   claim if succeeds {
@@ -66,7 +79,7 @@ pub fn Outcome.of(station: Substation) -> Outcome {
   }
 
   claim if succeeds and station.now == station.study.minutes {
-    result.is_sound() == is_cool_and_restored(station)
+    result.is_sound() == is_safe_and_restored(station)
   } by {
     nobody_is_left_off(station, result.interruptions)
   }
@@ -75,14 +88,14 @@ pub fn Outcome.of(station: Substation) -> Outcome {
   claim if succeeds {
     every time in 0..=station.now {
       heat = heat_at(station.study, station.kva, time)
-      not (heat.winding() > result.winding_peak.celsius or heat.oil > result.oil_peak.celsius)
+      not (heat.winding() > result.winding_peak.value or heat.oil > result.oil_peak.value)
     }
   }
 
   claim if succeeds {
     winding = heat_at(station.study, station.kva, result.winding_peak.minute).winding()
     oil = heat_at(station.study, station.kva, result.oil_peak.minute).oil
-    identical(result.winding_peak.celsius, winding) and identical(result.oil_peak.celsius, oil)
+    identical(result.winding_peak.value, winding) and identical(result.oil_peak.value, oil)
   }
 
   study = station.study
@@ -95,19 +108,24 @@ pub fn Outcome.of(station: Substation) -> Outcome {
 
   Outcome {
     heats,
+    loads: station.kva[..station.now],
     winding_peak: peak(heats.map(heat => heat.winding())),
     oil_peak: peak(heats.map(heat => heat.oil)),
+    load_peak: load_peak(station.kva[..station.now]),
     life_used_minutes,
     overheated_at: overheated_at(study, heats),
+    breaches: breaches(study.overloads, station.kva, station.now),
     interruptions: interruptions(station),
     ends_too_soon: station.is_recovering(),
   }
 }
 
-// The limit is never reached in the study, and every feeder is on in its last minute.
-pub spec fn is_cool_and_restored(station: Substation) -> Bool {
+// In the study, the temperature limit is never reached and no overload limit is broken. Every
+// feeder is on in its last minute.
+pub spec fn is_safe_and_restored(station: Substation) -> Bool {
   study = station.study
   every time in 0..=study.minutes { study.limit.allows(heat_at(study, station.kva, time)) }
+    and every minute in 0..study.minutes { not breaks_any(study.overloads, station.kva, minute) }
     and every feeder in 0..study.feeders.size {
       is_on(study, station.reconnections, feeder, study.minutes - 1)
     }
@@ -124,14 +142,14 @@ fn life_used(study: Study, heats: [Heat]) -> F64 {
   heats[1..].sum(heat => study.transformer.paper.aging_rate(heat.winding()))
 }
 
-// Returns the highest temperature, and when it's first reached.
-fn peak(temperatures: [F64]) -> Peak {
-  claim result.minute < temperatures.size and identical(result.celsius, temperatures[result.minute])
-  claim not temperatures.any(celsius => celsius > result.celsius)
+// Returns the highest value, and when it's first reached.
+fn peak(values: [F64]) -> Peak {
+  claim result.minute < values.size and identical(result.value, values[result.minute])
+  claim not values.any(value => value > result.value)
 
-  var highest = Peak { celsius: temperatures[0], minute: 0 }
-  for minute, celsius in temperatures {
-    if celsius > highest.celsius { highest = Peak { celsius, minute } }
+  var highest = Peak { value: values[0], minute: 0 }
+  for minute, value in values {
+    if value > highest.value { highest = Peak { value, minute } }
   }
 
   highest
@@ -147,6 +165,56 @@ fn overheated_at(study: Study, heats: [Heat]) -> List<Size> {
   }
 
   times
+}
+
+// No load is higher, and its minute is the first to have it.
+spec fn is_peak_of(it: Peak, loads: [F64]) -> Bool {
+  it.minute < loads.size
+    and any kva in loads { identical(kva, it.value) }
+    and every kva in loads { not (kva > it.value) }
+    and (identical(loads[it.minute], it.value) or reaches(loads[it.minute], it.value))
+    and every minute in 0..it.minute { not reaches(loads[minute], it.value) }
+}
+
+fn load_peak(loads: [F64]) -> Peak {
+  claim is_peak_of(result, loads)
+
+  // The same loads, added in another order, may have come to a hair less in an earlier minute.
+  highest = peak(loads)
+  earlier = loads[..highest.minute].find_where(kva => reaches(kva, highest.value))
+  Peak { value: highest.value, minute: earlier else highest.minute }
+}
+
+// These are all of the minutes before `end` that break a limit, each once and in order.
+spec fn are_breaches(all: [Breach], limits: [Overload], kva: [F64], end: Int) -> Bool {
+  all.size == range_list(0, end).count(minute => breaks_any(limits, kva, minute))
+    and every i in 1..all.size { all[i - 1].minute < all[i].minute }
+    and every it in all { it.minute < end and is_first_broken(it, limits, kva) }
+    and every minute in 0..(all.first()?.minute else end) { not breaks_any(limits, kva, minute) }
+}
+
+spec fn is_first_broken(it: Breach, limits: [Overload], kva: [F64]) -> Bool {
+  it.limit < limits.size
+    and breaks(limits[it.limit], kva, it.minute)
+    and every earlier in 0..it.limit { not breaks(limits[earlier], kva, it.minute) }
+}
+
+fn breaches(limits: [Overload], kva: [F64], end: Size) -> List<Breach> {
+  require end <= kva.size
+
+  claim are_breaches(result, limits, kva, end)
+
+  var runs = List.filled(limits.size, Size(0)), all = List<Breach>()
+  for minute in 0..end {
+    invariant are_runs(runs, limits, kva, minute)
+    invariant are_breaches(all, limits, kva, minute)
+
+    if count_minute(edit runs, limits, kva[minute]) is some(limit) {
+      all.push(Breach { minute, limit })
+    }
+  }
+
+  all
 }
 
 // The extra minutes are those in which the feeder was off and no outage of its own was scheduled.
@@ -221,5 +289,7 @@ pub fn Outcome.still_off(self) -> List<Interruption> {
   @interruptions.filter(it => it.on_at is none)
 }
 
-// True if the transformer stays under its limit, and every feeder is back by the end.
-pub fn Outcome.is_sound(self) -> Bool { @overheated_at.is_empty() and @still_off().is_empty() }
+// True if the transformer keeps to all of its limits, and every feeder is back by the end.
+pub fn Outcome.is_sound(self) -> Bool {
+  @overheated_at.is_empty() and @breaches.is_empty() and @still_off().is_empty()
+}

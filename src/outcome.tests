@@ -5,8 +5,8 @@ import ./thermal { Transformer }
 test "ten hours at 100 °C use a little more than ten hours of life" {
   outcome = Outcome.of(restoration.staged(study_of([feeder("A", 1000.0, [])])))
   expect outcome.heats.size == 601 and outcome.is_sound()
-  expect outcome.winding_peak.celsius.is_near(100.0, 1e-9)
-  expect outcome.oil_peak.celsius.is_near(65.0, 1e-9)
+  expect outcome.winding_peak.value.is_near(100.0, 1e-9)
+  expect outcome.oil_peak.value.is_near(65.0, 1e-9)
   expect outcome.life_used_minutes.is_near(600.0 * 2.0.cbrt(), 1e-6)
 }
 
@@ -20,7 +20,7 @@ test "staging trades extra outage for a lower peak and less aging" {
   study = study_of([feeder("A", 330.0, [(0, 120)]), feeder("B", 330.0, [(0, 120)])])
   staged = Outcome.of(restoration.staged(study))
   at_once = Outcome.of(restoration.all_at_once(study))
-  expect staged.winding_peak.celsius < 120.0 < at_once.winding_peak.celsius
+  expect staged.winding_peak.value < 120.0 < at_once.winding_peak.value
   expect staged.life_used_minutes < at_once.life_used_minutes
   expect staged.is_sound() and not at_once.is_sound()
   expect (staged.extra_minutes(0), staged.extra_minutes(1)) == (0, 18)
@@ -40,10 +40,32 @@ test "overheating that no reconnection caused is found too" {
 }
 
 test "a peak is the first of the highest" {
-  expect peak([-3.0, -1.0, -2.0, -1.0]) == Peak { celsius: -1.0, minute: 1 }
+  expect peak([-3.0, -1.0, -2.0, -1.0]) == Peak { value: -1.0, minute: 1 }
 }
 
 test "a load that overflows the arithmetic is a failure" {
   study = study_of([feeder("A", each(1e6, 1e300), [])])
   expect Outcome.of(restoration.all_at_once(study)) fails Overflow {}
+}
+
+test "the peak load's minute is the first that has it on paper" {
+  expect load_peak([0.2, 0.3, 0.1 + 0.2, 0.1]).minute == 1
+}
+
+test "only the study's own minutes break an overload limit" {
+  minutes = each(0, 599, 600)
+  study = Study {
+    ..study_of([feeder("A", 500.0, [])]),
+    overloads: [Overload { kva: 500.0, minutes }],
+  }
+
+  outcome = Outcome.of(restoration.staged(study))
+  expect outcome.breaches.size == 600 - minutes and outcome.is_sound() == (minutes == 600)
+}
+
+test "a run that outlasts a reconnection's look-ahead is found" {
+  overloads: List<Overload> = [Overload { kva: 100.0, minutes: 120 }]
+  study = Study { ..study_of([feeder("A", 100.0, [(0, 60)])]), overloads }
+  outcome = Outcome.of(restoration.staged(study))
+  expect outcome.extra_minutes(0) == 0 and outcome.breaches[0] == Breach { minute: 180, limit: 0 }
 }

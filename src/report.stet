@@ -2,6 +2,7 @@
 import printf
 import unicode
 import ./outcome { Interruption, Outcome, Peak }
+import ./overload { reaches }
 import ./study { Study }
 
 pub fn render(study: Study, staged: Outcome, at_once: Outcome) -> Text {
@@ -37,10 +38,13 @@ fn timetable(study: Study, staged: Outcome) -> Text {
   switchings.sort_by(it => it.minute)
 
   var rows: List<List<Text>> = [
-    ["Time", "Switch", "Feeder", "Oil °C", "Winding °C", "Minutes off", "Extra minutes"],
+    [
+      "Time", "Switch", "Feeder", "Load kVA", "Oil °C", "Winding °C", "Minutes off",
+      "Extra minutes",
+    ],
   ]
   for it in switchings { rows.push(it.cells) }
-  unicode.format_table(rows, [:left, :left, :left, :right, :right, :right, :right])
+  unicode.format_table(rows, [:left, :left, :left, :right, :right, :right, :right, :right])
 }
 
 fn switching(study: Study, staged: Outcome, minute: Size, action: Str, feeder: Size) -> Switching {
@@ -51,6 +55,7 @@ fn switching(study: Study, staged: Outcome, minute: Size, action: Str, feeder: S
       "{study.start.plus(minute)}",
       action,
       study.feeders[feeder].name,
+      whole_kva(staged.loads[minute]),
       degrees(heat.oil),
       degrees(heat.winding()),
     ],
@@ -74,17 +79,23 @@ const measures = [
   "  reached at",
   "Minutes at or over the limit",
   "Insulation life used, hours",
+  "Peak load kVA",
+  "  reached at",
+  "Minutes past an overload limit",
 ]
 
 // Returns a cell for each of `measures`.
 fn measure(study: Study, outcome: Outcome) -> List<Text> {
   [
-    degrees(outcome.winding_peak.celsius),
+    degrees(outcome.winding_peak.value),
     "{study.start.plus(outcome.winding_peak.minute)}",
-    degrees(outcome.oil_peak.celsius),
+    degrees(outcome.oil_peak.value),
     "{study.start.plus(outcome.oil_peak.minute)}",
     "{outcome.overheated_at.count(minute => minute > 0)}",  // by the time that each minute ends
     (outcome.life_used_minutes / 60.0).to_fixed(2),
+    whole_kva(outcome.load_peak.value),
+    "{study.start.plus(outcome.load_peak.minute)}",
+    "{outcome.breaches.size}",
   ]
 }
 
@@ -108,6 +119,14 @@ fn verdict(study: Study, staged: Outcome, at_once: Outcome) -> Text {
       + "That's outside every look-ahead, and comes from feeders that are already on.\n"
   } else {
     "This timetable stays under the limit ({limit}).\n"
+  }
+
+  if staged.breaches.first() is some(breach) {
+    broken = study.overloads[breach.limit]
+    text.add("WARNING: this timetable first breaks an overload limit ")
+    text.add("({broken.kva} kVA, {broken.minutes} min) at {study.start.plus(breach.minute)}.\n")
+  } else if not study.overloads.is_empty() {
+    text.add("This timetable keeps to its overload limits.\n")
   }
 
   for cut in staged.still_off() {
@@ -137,3 +156,9 @@ fn looked_ahead_to_a_cut(study: Study, staged: Outcome) -> Bool {
 
 // This rounds down, so that a temperature that's just under the limit isn't shown as the limit.
 fn degrees(celsius: F64) -> Text { ((celsius * 10.0).floor() / 10.0).to_fixed(1) }
+
+// This rounds down too, unless the load only misses the next whole kVA by the arithmetic's
+// rounding.
+fn whole_kva(kva: F64) -> Text {
+  (if reaches(kva, kva.ceil()) { kva.ceil() } else { kva.floor() }).to_fixed(0)
+}

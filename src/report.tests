@@ -1,3 +1,4 @@
+import ./overload { Overload }
 import ./restoration
 import ./samples { feeder, study_of }
 import ./study { Feeder }
@@ -12,11 +13,11 @@ test "a whole report" {
   essential = Feeder { ..feeder("Clinic", 330.0, [(30, 120)]), is_essential: true }
   expect report_for([feeder("Flats", 350.0, [(0, 120)]), essential]) == """
     Switching timetable
-    Time              Switch  Feeder  Oil °C  Winding °C  Minutes off  Extra minutes
-    1970-01-01 00:00  off     Flats     46.7        67.9
-    1970-01-01 00:30  off     Clinic    42.1        44.8
-    1970-01-01 02:00  on      Clinic    32.0        27.0           90              0
-    1970-01-01 02:12  on      Flats     34.4        52.2          132             12
+    Time              Switch  Feeder  Load kVA  Oil °C  Winding °C  Minutes off  Extra minutes
+    1970-01-01 00:00  off     Flats        330    46.7        67.9
+    1970-01-01 00:30  off     Clinic         0    42.1        44.8
+    1970-01-01 02:00  on      Clinic       701    32.0        27.0           90              0
+    1970-01-01 02:12  on      Flats       1506    34.4        52.2          132             12
 
     Extra outage
     Feeder  Essential  Extra minutes
@@ -24,13 +25,16 @@ test "a whole report" {
     Clinic  yes                    0
 
     Heat and aging
-                                    This timetable       All at once
-    Peak winding °C                          119.6             123.3
-      reached at                  1970-01-01 02:37  1970-01-01 02:26
-    Peak oil °C                               54.2              54.8
-      reached at                  1970-01-01 03:03  1970-01-01 02:52
-    Minutes at or over the limit                 0                12
-    Insulation life used, hours               4.49              6.11
+                                      This timetable       All at once
+    Peak winding °C                            119.6             123.3
+      reached at                    1970-01-01 02:37  1970-01-01 02:26
+    Peak oil °C                                 54.2              54.8
+      reached at                    1970-01-01 03:03  1970-01-01 02:52
+    Minutes at or over the limit                   0                12
+    Insulation life used, hours                 4.49              6.11
+    Peak load kVA                               1506              1488
+      reached at                    1970-01-01 02:12  1970-01-01 02:00
+    Minutes past an overload limit                 0                 0
 
     This timetable stays under the limit (winding 120 °C).
 
@@ -126,4 +130,22 @@ test "no look-ahead counts on the cut of a feeder that's already off" {
 test "a temperature is rounded down" {
   expect [119.99, 120.0, 0.0, -0.01].map(celsius => degrees(celsius))
     == ["119.9", "120.0", "0.0", "-0.1"]
+}
+
+test "a load is rounded down, unless it's whole on paper" {
+  expect [919.99, 400.0 * 2.3, 920.0, 0.0, 0.9, 1e15].map(kva => whole_kva(kva))
+    == ["919", "920", "920", "0", "0", "1000000000000000"]
+}
+
+test "the verdict on overloads follows both lines of a warning of heat" {
+  overloads: List<Overload> = [
+    Overload { kva: 1400.0, minutes: 0 },
+    Overload { kva: 1299.5, minutes: 7 },
+    Overload { kva: 1300.0, minutes: 7 },
+  ]
+  expect report_of(Study { ..study_of([feeder("A", 1300.0, [])]), overloads }).ends_with(
+    "are already on.\n"
+      + "WARNING: this timetable first breaks an overload limit (1299.5 kVA, 7 min)"
+      + " at 1970-01-01 00:07.\n"
+  )
 }

@@ -53,7 +53,7 @@ grep -Eq '^Minutes at or over the limit +0 +[1-9][0-9]*$' out
 # Each outage is 150 minutes long, so a row's extra minutes are the rest of its time off, and a
 # feeder's rows add up to its total.
 awk '
-  $3 == "on" { if ($8 != $7 - 150) wrong = 1; extra[$4] += $8 }
+  $3 == "on" { if ($9 != $8 - 150) wrong = 1; extra[$4] += $9 }
   $2 == "no" { if ($3 != extra[$1]) wrong = 1; total += $3 }
   END { exit wrong || total == 0 }
 ' out
