@@ -14,13 +14,13 @@ Time              Switch  Feeder        Load kVA  Oil °C  Winding °C  Minutes 
 2027-07-14 19:02  on      Hillside         16828    47.8        94.6          182             32
 
 Extra outage
-Feeder        Essential  Extra minutes
-Extension 4   no                     0
-Hillside      no                    32
-Station Road  no                     0
-Market        no                     0
-Hospital      yes                    0
-Water pumps   yes                    0
+Feeder        Essential  Extra minutes  For load  For heat  For switching
+Extension 4   no                     0         0         0              0
+Hillside      no                    32         0        32              0
+Station Road  no                     0         0         0              0
+Market        no                     0         0         0              0
+Hospital      yes                    0         0         0              0
+Water pumps   yes                    0         0         0              0
 
 Heat and aging
                                   This timetable       All at once

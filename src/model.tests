@@ -292,13 +292,14 @@ data Run {
   // each minute that breaks an overload limit, and the first it breaks
   broken: List<(Int, Overload)>,
   life: F64,
+  waits: List<(Int, Text)>,  // for each minute that a feeder waits, the feeder and its obstacle
 }
 
 fn Run.of(study: Study, is_staged: Bool) -> Run {
   var model = Model.new(study)
   var order = List<(Int, Int, Int)>(), hot_times = List<Int>(), life = 0.0
   var windings: List<F64> = [model.winding()], oils: List<F64> = [model.oil]
-  var broken = List<(Int, Overload)>()
+  var broken = List<(Int, Overload)>(), waits = List<(Int, Text)>()
   if not model.is_cool(study) { hot_times.push(0) }
   model.cut(study)
   while model.now < study.minutes {
@@ -306,6 +307,11 @@ fn Run.of(study: Study, is_staged: Bool) -> Run {
       order.push((i, model.now - model.breakers[i].minutes, model.now))
       model.close(i)
       model.pause = study.closing_gap
+    }
+
+    for i, feeder in study.feeders {
+      if model.breakers[i].is_on or is_scheduled(feeder, model.now) { continue }
+      waits.push((i, model.obstacle(study, i)))
     }
 
     model.tick(study)
@@ -316,7 +322,7 @@ fn Run.of(study: Study, is_staged: Bool) -> Run {
     if model.broken_limit(study) is some(limit) { broken.push((model.now - 1, limit)) }
   }
 
-  Run { model, order, windings, oils, hot_times, broken, life }
+  Run { model, order, windings, oils, hot_times, broken, life, waits }
 }
 
 // A longer study would show more of what a reconnection does.
@@ -365,7 +371,7 @@ fn check_against_model(study: Study, is_staged: Bool) {
   printed = report.render(study, outcomes[0], outcomes[1])
   sections = printed.split_text("\n\n").map(it => it.lines())
   check_printed_timetable(sections[0], runs[0].model)
-  check_printed_totals(sections[1], study, runs[0].model)
+  check_printed_totals(sections[1], study, runs[0])
   for column, run in runs { check_printed_column(sections[2], column, run) }
   check_printed_verdict(sections[3], study, runs)
 }
@@ -392,10 +398,15 @@ fn check_printed_timetable(lines: [Str], model: Model) {
   }
 }
 
-fn check_printed_totals(lines: [Str], study: Study, model: Model) {
+fn check_printed_totals(lines: [Str], study: Study, run: Run) {
   expect lines[2..].map(line => line.words().list().join(" "))
     == List.filled_by(study.feeders.size, i => {
-      "F{i} {if study.feeders[i].is_essential { "yes" } else { "no" }} {model.breakers[i].extra}"
+      essential = if study.feeders[i].is_essential { "yes" } else { "no" }
+      causes = ["load", "heat", "nothing"].map(obstacle => {
+        "{run.waits.count(it => it.0 == i and it.1 == obstacle)}"
+      })
+
+      "F{i} {essential} {run.model.breakers[i].extra} {causes.join(" ")}"
     })
 }
 

@@ -1,6 +1,7 @@
 // What a restoration did to the transformer and to the customers.
 part proofs/outcome
 
+import ./delay { Delay }
 import ./overload { Overload, are_runs, breaks, breaks_any, count_minute, reaches }
 import ./study { Study }
 import ./substation { Substation, heat_at }
@@ -25,6 +26,7 @@ pub data Outcome {
   overheated_at: List<Size>,          // the times at which the transformer wasn't under its limit
   breaches: List<Breach>,             // in order of time
   interruptions: List<Interruption>,  // in the order that they ended
+  delays: List<Delay>,                // for each feeder
   ends_too_soon: Bool,                // to show all that its reconnections do
 }
 
@@ -64,6 +66,14 @@ pub fn Outcome.of(station: Substation) -> Outcome {
       result.extra_minutes(feeder)
         == extra_outage(station.study, station.reconnections, feeder, station.now)
     }
+  } by {
+    totals_are_exact(station, result.interruptions)
+  }
+
+  // A feeder's three causes add up to exactly its extra minutes.
+  claim if succeeds {
+    result.delays == station.delays
+      and every feeder, delay in result.delays { delay.total() == result.extra_minutes(feeder) }
   } by {
     totals_are_exact(station, result.interruptions)
   }
@@ -116,6 +126,7 @@ pub fn Outcome.of(station: Substation) -> Outcome {
     overheated_at: overheated_at(study, heats),
     breaches: breaches(study.overloads, station.kva, station.now),
     interruptions: interruptions(station),
+    delays: station.delays,
     ends_too_soon: station.is_recovering(),
   }
 }

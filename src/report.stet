@@ -63,13 +63,23 @@ fn switching(study: Study, staged: Outcome, minute: Size, action: Str, feeder: S
 }
 
 fn extra_outage(study: Study, staged: Outcome) -> Text {
-  var rows: List<List<Text>> = [["Feeder", "Essential", "Extra minutes"]]
+  var rows: List<List<Text>> = [
+    ["Feeder", "Essential", "Extra minutes", "For load", "For heat", "For switching"],
+  ]
   for index, feeder in study.feeders {
     essential = if feeder.is_essential { "yes" } else { "no" }
-    rows.push([feeder.name, essential, "{staged.extra_minutes(index)}"])
+    delay = staged.delays[index]
+    rows.push([
+      feeder.name,
+      essential,
+      "{staged.extra_minutes(index)}",
+      "{delay.load}",
+      "{delay.heat}",
+      "{delay.switching}",
+    ])
   }
 
-  unicode.format_table(rows, [:left, :left, :right])
+  unicode.format_table(rows, [:left, :left, :right, :right, :right, :right])
 }
 
 const measures = [

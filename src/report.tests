@@ -20,9 +20,9 @@ test "a whole report" {
     1970-01-01 02:12  on      Flats       1506    34.4        52.2          132             12
 
     Extra outage
-    Feeder  Essential  Extra minutes
-    Flats   no                    12
-    Clinic  yes                    0
+    Feeder  Essential  Extra minutes  For load  For heat  For switching
+    Flats   no                    12         0        12              0
+    Clinic  yes                    0         0         0              0
 
     Heat and aging
                                       This timetable       All at once

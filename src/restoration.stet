@@ -1,4 +1,5 @@
 // The ways of bringing feeders back. Each returns the substation as it is at the study's end.
+import ./delay { Cause }
 import ./study { Study }
 import ./substation { Substation, keeps_to_overloads, stays_under_limit }
 import ./timetable { are_apart, is_on }
@@ -6,12 +7,13 @@ import ./timetable { are_apart, is_on }
 // Reconnects each feeder in the minute that its outage ends, however hot the transformer gets.
 pub fn all_at_once(study: Study) -> Substation {
   claim identical(result.study, study) and result.now == study.minutes
-  claim before Substation.pass_minute(at) {
+  claim before Substation.pass_minute(at, _) {
     every feeder in 0..at.study.feeders.size { not at.is_waiting(feeder) }
   }
 
   claim keeps_to_the_schedule(result)
 
+  no_waits = List<Cause?>.filled(study.feeders.size, none)
   var station = Substation.new(study)
   while station.now < study.minutes {
     for feeder in 0..study.feeders.size {
@@ -20,7 +22,7 @@ pub fn all_at_once(study: Study) -> Substation {
       if station.is_waiting(feeder) { station.reconnect(feeder) }
     }
 
-    station.pass_minute()
+    station.pass_minute(no_waits)
   }
 
   station
@@ -47,7 +49,10 @@ pub fn staged(study: Study) -> Substation {
   claim are_apart(result.reconnections, study.closing_gap)
 
   // Only the gap keeps anybody waiting for a minute in which their feeder fits.
-  claim before Substation.pass_minute(at) { at.is_in_gap() or nobody_is_ready(at) }
+  claim before Substation.pass_minute(at, _) { at.is_in_gap() or nobody_is_ready(at) }
+  claim before Substation.pass_minute(at, causes) {
+    every feeder, cause in causes { cause == cause_of_wait(at, feeder) }
+  }
 
   var station = Substation.new(study)
   while station.now < study.minutes {
@@ -63,7 +68,7 @@ pub fn staged(study: Study) -> Substation {
       station.reconnect(feeder)
     }
 
-    station.pass_minute()
+    station.pass_minute(judge_waits(station))
   }
 
   station
@@ -128,4 +133,39 @@ fn goes_before(station: Substation, feeder: Size, rival: Size) -> Bool {
   is_essential = station.study.feeders[feeder].is_essential
   if is_essential != station.study.feeders[rival].is_essential { return is_essential }
   station.off_at(feeder) < station.off_at(rival)
+}
+
+// A wait is judged by the look-ahead that the feeder would have if it were closed too.
+spec fn cause_of_wait(station: Substation, feeder: Size) -> Cause? {
+  if feeder >= station.study.feeders.size or not station.is_waiting(feeder) { return none }
+  trial = station.kva_with(feeder)
+  if not keeps_to_overloads(station.study, trial, station.now) { return :load }
+  if not stays_under_limit(station.study, trial, station.now) { return :heat }
+  :switching
+}
+
+// Returns why each feeder is left waiting, once this minute's reconnections have been made.
+fn judge_waits(station: Substation) -> List<Cause?> {
+  proved require station.now < station.study.minutes,
+    station.is_in_gap() or nobody_is_ready(station)
+
+  claim result.size == station.study.feeders.size
+  claim every feeder, cause in result { cause == cause_of_wait(station, feeder) }
+
+  var causes = List<Cause?>.filled(station.study.feeders.size, none)
+  for feeder in 0..causes.size {
+    if not station.is_waiting(feeder) { continue }
+
+    // Outside a gap, the feeder is known not to fit, so the slow look-ahead for heat isn't
+    // repeated.
+    causes[feeder] = if not station.fits_load(feeder) {
+      :load
+    } else if station.is_in_gap() and station.fits_heat(feeder) {
+      :switching
+    } else {
+      :heat
+    }
+  }
+
+  causes
 }

@@ -1,3 +1,4 @@
+import ./delay { Delay }
 import ./overload { Overload }
 import ./samples { feeder, study_of }
 import ./study { Feeder }
@@ -124,4 +125,23 @@ test "a look-ahead's loads end one minute before its last temperature" {
   other.daily_kva[spike_at] = 500.0
   study = limited_to(505.0, 0, study_of([feeder("A", 10.0, [(0, 60)]), other]))
   expect order(staged(study)) == if spike_at == 179 { "A@180" } else { "A@60" }
+}
+
+test "a wait is for load even if heat or the gap would have stopped the feeder first" {
+  // With A on, the winding would reach its limit within minutes, and the run would last an hour.
+  study = study_of([feeder("A", 3000.0, [(0, 500)]), feeder("B", 1.0, [(0, 500)])])
+  for closing_gap in [0, 30] {
+    spaced = Study { ..study, closing_gap }
+    expect staged(limited_to(3000.0, 60, spaced)).delays == [Delay { load: 100 }, Delay {}]
+    expect staged(spaced).delays == [Delay { heat: 100 }, Delay {}]
+  }
+}
+
+test "a wait is judged after its minute's reconnections, and a second outage has no cause" {
+  feeders = [feeder("A", 100.0, [(0, 60)]), feeder("B", 100.0, [(0, 60), (62, 65)])]
+  study = Study { ..study_of(feeders), closing_gap: 20 }
+  expect staged(study).delays == [Delay {}, Delay { switching: 17 }]
+
+  // B would fit at minute 60 if A weren't closed first.
+  expect staged(limited_to(400.0, 0, study)).delays[1] == Delay { load: 8, switching: 9 }
 }

@@ -1,11 +1,13 @@
 // A substation as it goes through a study, a minute at a time. The scheduled cuts happen by
 // themselves, and the caller decides when each feeder is reconnected.
+import ./delay { Cause, Delay }
 import ./overload { are_runs, breaks_any, count_minute }
 import ./rebound { Surge }
 import ./study { Feeder, Study }
 import ./thermal { Heat }
 import ./timetable {
-  Reconnection, are_apart, closings, is_on, kva_at, last_closed_at, last_surge, lasts, uncut_kva,
+  Reconnection, are_apart, closings, extra_outage, is_on, kva_at, last_closed_at, last_surge, lasts,
+  uncut_kva,
 }
 
 // A stretch of time in which a feeder is on. It lasts until the feeder's next scheduled cut.
@@ -21,9 +23,10 @@ pub type Substation {
   runs: List<Size>,  // the minutes in a row that the load has been at or over each overload limit
   supplies: List<Supply>,  // each feeder's latest
   pub readonly reconnections: List<Reconnection>,
+  pub readonly delays: List<Delay>,  // each feeder's so far
 }
   claim @now <= @study.minutes and @kva.size == @study.air.size
-  claim @supplies.size == @study.feeders.size
+  claim @supplies.size == @study.feeders.size and @delays.size == @study.feeders.size
   claim every supply in @supplies { supply.off_at <= @kva.size }
   claim identical(@heat, heat_at(@study, @kva, @now))
   claim are_runs(@runs, @study.overloads, @kva, @now)
@@ -50,6 +53,10 @@ pub type Substation {
   }
   // The loads are those of the reconnections, and of nothing else.
   claim every minute, kva in @kva { identical(kva, kva_at(@study, @reconnections, minute)) }
+  // A feeder's causes add up to its extra minutes.
+  claim every feeder, delay in @delays {
+    delay.total() == extra_outage(@study, @reconnections, feeder, @now)
+  }
 
 // Exactly one of these is so in this minute, and only once: the feeder is on, it's off until one of
 // its reconnections, or it has gone off for the last time, which is at `off_at`.
@@ -131,6 +138,7 @@ pub fn Substation.new(study: Study) -> Substation {
     runs: List.filled(study.overloads.size, 0),
     supplies,
     reconnections: [],
+    delays: List.filled(study.feeders.size, Delay {}),
   }
 }
 
@@ -294,8 +302,17 @@ pub fn Substation.reconnect(edit self, feeder: Size) {
   @supplies[feeder] = supply
 }
 
-pub fn Substation.pass_minute(edit self) {
+// `causes` says why each feeder waits through this minute, and has none for one that isn't waiting.
+pub fn Substation.pass_minute(edit self, causes: [Cause?]) {
   require @now < @study.minutes
+  proved require causes.size == @study.feeders.size,
+    every feeder, cause in causes { (cause is not none) == @is_waiting(feeder) }
+
+  claim every feeder, delay in @delays { delay.follows((old @delays)[feeder], causes[feeder]) }
+
+  for feeder, cause in causes {
+    if cause is some(why) { @delays[feeder].add_minute(why) }
+  }
 
   @heat = @study.transformer.step(@heat, @kva[@now], @study.air[@now])
   _ = count_minute(edit @runs, @study.overloads, @kva[@now])

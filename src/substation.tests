@@ -1,7 +1,11 @@
 import ./samples { feeder, study_of }
 
 fn Substation.pass_until(edit self, minute: Size) {
-  while @now < minute { @pass_minute() }
+  while @now < minute {
+    @pass_minute(List<Cause?>.filled_by(@study.feeders.size, feeder => {
+      if @is_waiting(feeder) { :switching } else { none }
+    }))
+  }
 }
 
 test "a substation with no outage stays as it settled" {
@@ -22,7 +26,7 @@ test "a feeder waits from the end of its outage until it's reconnected" {
   var station = Substation.new(study)
   for minute in 0..80 {
     expect station.is_waiting(0) == (minute >= 70)
-    station.pass_minute()
+    station.pass_until(minute + 1)
   }
 
   station.reconnect(0)

@@ -51,9 +51,9 @@ test "$(grep -c '  on  ' out)" = 20160
 grep -Eq '^Minutes at or over the limit +0 +[1-9][0-9]*$' out
 
 # Each outage is 150 minutes long, so a row's extra minutes are the rest of its time off, and a
-# feeder's rows add up to its total.
+# feeder's rows add up to its total, as do its causes.
 awk '
   $3 == "on" { if ($9 != $8 - 150) wrong = 1; extra[$4] += $9 }
-  $2 == "no" { if ($3 != extra[$1]) wrong = 1; total += $3 }
+  $2 == "no" { if ($3 != extra[$1] || $3 != $4 + $5 + $6) wrong = 1; total += $3 }
   END { exit wrong || total == 0 }
 ' out
