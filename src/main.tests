@@ -83,3 +83,331 @@ test "a reader that goes away ends the tool with 141" with scenarios {
     expect process.wait_for_exit(1m) == 141
   })
 }
+
+// A study of one evening, whose other fields are these.
+fn evening(fields: [Str]) -> Text {
+  common = [
+    `"from": "2027-07-14 16:00", "until": "2027-07-14 23:00"`,
+    `"transformer": {"rated_kva": 1000, "oil_rise": 52, "winding_rise": 26, "loss_ratio": 6`,
+    `"oil_exponent": 0.8, "winding_exponent": 1.3, "oil_minutes": 210, "winding_minutes": 10`,
+    `"k11": 0.5, "k21": 2, "k22": 2, "paper": "kraft"}`,
+    `"air": [{"at": "2027-07-14 16:00", "celsius": 15}, {"at": "2027-07-15 03:00", "celsius": 15}]`,
+    `"rebounds": {"homes": {"growth": [{"outage_minutes": 60, "peak_factor": 2`,
+    `"hold_minutes": 10}], "decay_minutes": 10}}`,
+  ]
+  "\{{common.join(", ")}, {fields.join(", ")}}"
+}
+
+fn feeder(name: Str, load_kva: Str) -> Text {
+  essential = name == "Clinic"
+  `{"rebound": "homes", `
+    + "\"name\": \"{name}\", \"essential\": {essential}, \"load_kva\": [{load_kva}]}"
+}
+
+// Lists feeders by their names and loads. Clinic is the essential one.
+fn feeders(all: [(Str, Str)]) -> Text {
+  "\"feeders\": [{all.map(((name, load_kva)) => feeder(name, load_kva)).join(", ")}]"
+}
+
+fn outages(all: [(Str, Str, Str)]) -> Text {
+  entries = all.map(((from, until, names)) => {
+    cuts = if names.is_empty() { "" } else { ", \"feeders\": [{names}]" }
+    "\{\"from\": \"2027-07-14 {from}\", \"until\": \"2027-07-14 {until}\"{cuts}}"
+  })
+
+  "\"outages\": [{entries.join(", ")}]"
+}
+
+fn check_report(input: Str, exit_code: u8, stdout: Str) {
+  with_tool(() => {
+    expect run_command("", input) == CommandResult { exit_code, stdout }
+  })
+}
+
+test "with neither setting, a wait is for heat" with scenarios {
+  input = evening([
+    `"look_ahead_minutes": 120`,
+    `"limit": {"winding_celsius": 72}`,
+    feeders([("Flats", "400"), ("Clinic", "300")]),
+    outages([("17:00", "19:00", "")]),
+  ])
+  report = """
+    Switching timetable
+    Time              Switch  Feeder  Load kVA  Oil °C  Winding °C  Minutes off  Extra minutes
+    2027-07-14 17:00  off     Flats          0    47.8        64.1
+    2027-07-14 17:00  off     Clinic         0    47.8        64.1
+    2027-07-14 19:00  on      Clinic       600    32.9        27.8          120              0
+    2027-07-14 19:18  on      Flats       1234    34.1        42.1          138             18
+
+    Extra outage
+    Feeder  Essential  Extra minutes  For load  For heat  For switching
+    Flats   no                    18         0        18              0
+    Clinic  yes                    0         0         0              0
+
+    Heat and aging
+                                      This timetable       All at once
+    Peak winding °C                             71.9              76.6
+      reached at                    2027-07-14 19:42  2027-07-14 19:25
+    Peak oil °C                                 47.8              47.8
+      reached at                    2027-07-14 16:00  2027-07-14 16:00
+    Minutes at or over the limit                   0                30
+    Insulation life used, hours                 0.11              0.14
+    Peak load kVA                               1234              1400
+      reached at                    2027-07-14 19:18  2027-07-14 19:00
+    Minutes past an overload limit                 0                 0
+
+    This timetable stays under the limit (winding 72 °C).
+
+    """
+  check_report(input, 0, report)
+}
+
+test "a gap spaces the reconnections, but not the cuts" with scenarios {
+  input = evening([
+    `"look_ahead_minutes": 120, "minutes_between_closings": 5`,
+    `"limit": {"winding_celsius": 140}`,
+    feeders([
+      ("Flats", "200"),
+      ("Shops", "150"),
+      ("Farms", "100"),
+      ("Clinic", "120"),
+      ("Works", "50"),
+    ]),
+    outages([
+      ("17:30", "19:00", `"Flats"`),
+      ("17:00", "19:00", `"Shops", "Farms"`),
+      ("17:00", "19:02", `"Clinic"`),
+      ("19:03", "20:03", `"Works"`),
+    ]),
+  ])
+  report = """
+    Switching timetable
+    Time              Switch  Feeder  Load kVA  Oil °C  Winding °C  Minutes off  Extra minutes
+    2027-07-14 17:00  off     Shops        250    43.5        57.5
+    2027-07-14 17:00  off     Farms        250    43.5        57.5
+    2027-07-14 17:00  off     Clinic       250    43.5        57.5
+    2027-07-14 17:30  off     Flats         50    39.9        41.2
+    2027-07-14 19:00  on      Shops        350    31.9        27.9          120              0
+    2027-07-14 19:03  off     Works        300    31.9        29.6
+    2027-07-14 19:05  on      Clinic       540    31.9        30.3          125              3
+    2027-07-14 19:10  on      Farms        740    32.3        34.7          130             10
+    2027-07-14 19:15  on      Flats       1080    33.0        40.6          105             15
+    2027-07-14 20:03  on      Works        677    38.9        57.1           60              0
+
+    Extra outage
+    Feeder  Essential  Extra minutes  For load  For heat  For switching
+    Flats   no                    15         0         0             15
+    Shops   no                     0         0         0              0
+    Farms   no                    10         0         0             10
+    Clinic  yes                    3         0         0              3
+    Works   no                     0         0         0              0
+
+    Heat and aging
+                                      This timetable       All at once
+    Peak winding °C                             61.1              63.9
+      reached at                    2027-07-14 19:36  2027-07-14 19:24
+    Peak oil °C                                 43.5              43.5
+      reached at                    2027-07-14 16:00  2027-07-14 16:00
+    Minutes at or over the limit                   0                 0
+    Insulation life used, hours                 0.05              0.05
+    Peak load kVA                               1080              1190
+      reached at                    2027-07-14 19:15  2027-07-14 19:02
+    Minutes past an overload limit                 0                 0
+
+    This timetable stays under the limit (winding 140 °C).
+    A look-ahead counted on a later cut. If a cut is late or canceled, plan again.
+
+    """
+  check_report(input, 0, report)
+}
+
+test "a load that's exactly at a limit of no minutes breaks it" with scenarios {
+  input = evening([
+    `"look_ahead_minutes": 120`,
+    `"limit": {"winding_celsius": 140, "overloads": [{"kva": 1400, "minutes": 0}]}`,
+    feeders([("Flats", "400"), ("Clinic", "300")]),
+    outages([("17:00", "19:00", "")]),
+  ])
+  report = """
+    Switching timetable
+    Time              Switch  Feeder  Load kVA  Oil °C  Winding °C  Minutes off  Extra minutes
+    2027-07-14 17:00  off     Flats          0    47.8        64.1
+    2027-07-14 17:00  off     Clinic         0    47.8        64.1
+    2027-07-14 19:00  on      Clinic       600    32.9        27.8          120              0
+    2027-07-14 19:11  on      Flats       1371    33.8        39.2          131             11
+
+    Extra outage
+    Feeder  Essential  Extra minutes  For load  For heat  For switching
+    Flats   no                    11        11         0              0
+    Clinic  yes                    0         0         0              0
+
+    Heat and aging
+                                      This timetable       All at once
+    Peak winding °C                             73.6              76.6
+      reached at                    2027-07-14 19:34  2027-07-14 19:25
+    Peak oil °C                                 47.8              47.8
+      reached at                    2027-07-14 16:00  2027-07-14 16:00
+    Minutes at or over the limit                   0                 0
+    Insulation life used, hours                 0.12              0.14
+    Peak load kVA                               1371              1400
+      reached at                    2027-07-14 19:11  2027-07-14 19:00
+    Minutes past an overload limit                 0                11
+
+    This timetable stays under the limit (winding 140 °C).
+    This timetable keeps to its overload limits.
+
+    """
+  check_report(input, 0, report)
+}
+
+test "a run that began earlier holds a feeder back" with scenarios {
+  input = evening([
+    `"look_ahead_minutes": 120`,
+    `"limit": {"winding_celsius": 140, "overloads": [{"kva": 1000, "minutes": 11}]}`,
+    feeders([("Flats", "500"), ("Shops", "100")]),
+    outages([("17:00", "19:00", `"Flats"`), ("17:00", "19:05", `"Shops"`)]),
+  ])
+  report = """
+    Switching timetable
+    Time              Switch  Feeder  Load kVA  Oil °C  Winding °C  Minutes off  Extra minutes
+    2027-07-14 17:00  off     Flats          0    42.5        55.9
+    2027-07-14 17:00  off     Shops          0    42.5        55.9
+    2027-07-14 19:00  on      Flats       1000    31.2        27.0          120              0
+    2027-07-14 19:12  on      Shops       1109    35.0        51.8          132              7
+
+    Extra outage
+    Feeder  Essential  Extra minutes  For load  For heat  For switching
+    Flats   no                     0         0         0              0
+    Shops   no                     7         7         0              0
+
+    Heat and aging
+                                      This timetable       All at once
+    Peak winding °C                             64.7              65.9
+      reached at                    2027-07-14 19:29  2027-07-14 19:26
+    Peak oil °C                                 42.5              42.5
+      reached at                    2027-07-14 16:00  2027-07-14 16:00
+    Minutes at or over the limit                   0                 0
+    Insulation life used, hours                 0.05              0.05
+    Peak load kVA                               1109              1200
+      reached at                    2027-07-14 19:12  2027-07-14 19:05
+    Minutes past an overload limit                 0                 5
+
+    This timetable stays under the limit (winding 140 °C).
+    This timetable keeps to its overload limits.
+
+    """
+  check_report(input, 0, report)
+}
+
+test "one feeder waits for load, for heat and for switching" with scenarios {
+  input = evening([
+    `"look_ahead_minutes": 120, "minutes_between_closings": 3`,
+    `"limit": {"winding_celsius": 104`,
+    `"overloads": [{"kva": 1500, "minutes": 15}, {"kva": 1800, "minutes": 0}]}`,
+    feeders([("Flats", "410"), ("Hillside", "330"), ("Shops", "170"), ("Clinic", "130")]),
+    outages([("17:00", "19:00", "")]),
+  ])
+  report = """
+    Switching timetable
+    Time              Switch  Feeder    Load kVA  Oil °C  Winding °C  Minutes off  Extra minutes
+    2027-07-14 17:00  off     Flats            0    69.8        97.2
+    2027-07-14 17:00  off     Hillside         0    69.8        97.2
+    2027-07-14 17:00  off     Shops            0    69.8        97.2
+    2027-07-14 17:00  off     Clinic           0    69.8        97.2
+    2027-07-14 19:00  on      Clinic         260    39.9        31.3          120              0
+    2027-07-14 19:03  on      Flats         1080    39.6        32.4          123              3
+    2027-07-14 19:06  on      Hillside      1740    40.6        40.6          126              6
+    2027-07-14 19:33  on      Shops         1338    53.9        94.9          153             33
+
+    Extra outage
+    Feeder    Essential  Extra minutes  For load  For heat  For switching
+    Flats     no                     3         0         0              3
+    Hillside  no                     6         0         0              6
+    Shops     no                    33        13        14              6
+    Clinic    yes                    0         0         0              0
+
+    Heat and aging
+                                      This timetable       All at once
+    Peak winding °C                            103.9             115.9
+      reached at                    2027-07-14 19:50  2027-07-14 19:25
+    Peak oil °C                                 69.8              69.8
+      reached at                    2027-07-14 16:00  2027-07-14 16:00
+    Minutes at or over the limit                   0                44
+    Insulation life used, hours                 4.67              7.74
+    Peak load kVA                               1740              2080
+      reached at                    2027-07-14 19:06  2027-07-14 19:00
+    Minutes past an overload limit                 0                18
+
+    This timetable stays under the limit (winding 104 °C).
+    This timetable keeps to its overload limits.
+
+    """
+  check_report(input, 0, report)
+}
+
+test "an overload that no reconnection caused is warned of" with scenarios {
+  input = evening([
+    `"look_ahead_minutes": 30`,
+    `"limit": {"winding_celsius": 140`,
+    `"overloads": [{"kva": 903, "minutes": 10}, {"kva": 958, "minutes": 0}]}`,
+    feeders([("Works", "0, 0, 0, 0, 0, 0, 0, 1000"), ("Farms", "500")]),
+    outages([("17:00", "18:00", `"Farms"`)]),
+  ])
+  report = """
+    Switching timetable
+    Time              Switch  Feeder  Load kVA  Oil °C  Winding °C  Minutes off  Extra minutes
+    2027-07-14 17:00  off     Farms          0    37.8        48.3
+
+    Extra outage
+    Feeder  Essential  Extra minutes  For load  For heat  For switching
+    Works   no                     0         0         0              0
+    Farms   no                   300       300         0              0
+
+    Heat and aging
+                                      This timetable       All at once
+    Peak winding °C                             78.8             129.3
+      reached at                    2027-07-14 21:17  2027-07-14 21:20
+    Peak oil °C                                 49.0              80.5
+      reached at                    2027-07-14 21:51  2027-07-14 21:58
+    Minutes at or over the limit                   0                 0
+    Insulation life used, hours                 0.13             37.23
+    Peak load kVA                               1000              1500
+      reached at                    2027-07-14 21:00  2027-07-14 21:00
+    Minutes past an overload limit                25               220
+
+    This timetable stays under the limit (winding 140 °C).
+    WARNING: this timetable first breaks an overload limit (903 kVA, 10 min) at 2027-07-14 20:53.
+    WARNING: Farms is still off when the study ends, at 2027-07-14 23:00.
+
+    """
+  check_report(input, 1, report)
+}
+
+test "a negative allowance is refused" with scenarios {
+  input = evening([
+    `"look_ahead_minutes": 120`,
+    `"limit": {"winding_celsius": 140`,
+    `"overloads": [{"kva": 1400, "minutes": 0}, {"kva": 1200, "minutes": -1}]}`,
+    feeders([("Flats", "400"), ("Clinic", "300")]),
+    outages([("17:00", "19:00", "")]),
+  ])
+  with_tool(() => {
+    result = run_command("", input)
+    expect result.exit_code == 2 and result.stdout == ""
+    expect result.stderr.contains("overloads[1].minutes")
+  })
+}
+
+test "a gap that isn't whole is refused" with scenarios {
+  input = evening([
+    `"look_ahead_minutes": 120, "minutes_between_closings": 1.5`,
+    `"limit": {"winding_celsius": 140}`,
+    feeders([("Flats", "400"), ("Clinic", "300")]),
+    outages([("17:00", "19:00", "")]),
+  ])
+  with_tool(() => {
+    result = run_command("", input)
+    expect result.exit_code == 2 and result.stdout == ""
+    expect result.stderr.contains("minutes_between_closings")
+  })
+}
