@@ -4,35 +4,56 @@ After a scheduled power cut, every water heater and refrigerator starts at once.
 follows a substation transformer's oil and winding temperatures through the cuts and that surge, a
 minute at a time, and works out when to reconnect each feeder so that it doesn't overheat.
 
-A feeder is reconnected only when a look-ahead stays under the temperature limit. Among feeders that
-fit, essential ones go first, and then those off longest. The report has a switching timetable, each
-feeder's extra outage, and the peak temperatures and insulation life used, beside those of
+A feeder is reconnected only when a look-ahead stays under the temperature limit and breaks no
+overload limit, and the gap since the last reconnection has passed. Among feeders that fit, essential
+ones go first, and then those off longest. The report has a switching timetable, each feeder's extra
+outage and its causes, and the peak temperatures, peak load and insulation life used, beside those of
 reconnecting everything at once.
+
+No room is kept for an essential feeder, so an ordinary feeder that's due sooner can take an
+essential one's room, even until the study ends. Ending their outages together lets the essential one
+be tried first.
 
 ## Running it
 
     stet build
     tmp/main examples/winter-evening.json
 
-With no file, it reads standard input. The example's figures are made up. Here is part of
+With no file, it reads standard input. The example's figures are made up. It has 3 minutes between
+closings, allows 15,000 kVA or more for 30 minutes, and never allows 18,000. Here is part of
 [its report](examples/winter-evening.txt):
 
-    Time              Switch  Feeder        Oil °C  Winding °C  Minutes off  Extra minutes
-    2027-07-14 18:30  on      Hospital        32.0        28.4          150              0
-    2027-07-14 18:30  on      Station Road    32.0        28.4          270              0
-    2027-07-14 19:02  on      Hillside        47.8        94.6          182             32
+    Time              Switch  Feeder        Load kVA  Oil °C  Winding °C  Minutes off  Extra minutes
+    2027-07-14 18:30  on      Hospital          1260    32.0        28.4          150              0
+    2027-07-14 18:33  on      Water pumps       2240    31.8        28.8          153              3
+    2027-07-14 19:07  on      Hillside         17138    45.7        91.3          187             37
 
-                                    This timetable       All at once
-    Peak winding °C                          119.9             132.5
-    Insulation life used, hours               7.91             26.99
+    Feeder        Essential  Extra minutes  For load  For heat  For switching
+    Hillside      no                    37        18        10              9
+    Water pumps   yes                    3         0         0              3
+
+                                      This timetable       All at once
+    Peak winding °C                            119.8             132.5
+    Insulation life used, hours                 7.66             26.99
+    Peak load kVA                              17138             19102
+    Minutes past an overload limit                 0                29
+
+A row's load is that of its minute, after all of that minute's switchings, rounded down to whole kVA.
+
+Each extra minute is judged after that minute's reconnections, by the look-ahead that the feeder
+would have if it were closed too. It's "For load" if that would break an overload limit, else "For
+heat" if it would reach the temperature limit, else "For switching".
+
+"All at once" reconnects each feeder as its outage ends, whatever the limits and the gap. No trip is
+simulated in either column.
 
 Life used is in hours at the paper's normal rate of aging, which is at 98 °C for kraft paper and
 110 °C for thermally upgraded paper.
 
 | Exit code | Meaning |
 |-|-|
-| 0 | The timetable stays under the limit until the study ends, and every feeder is back by then. |
-| 1 | The report has a warning: the limit is reached anyway, or a feeder is still off. |
+| 0 | The timetable stays under the temperature limit and keeps to its overload limits until the study ends, and every feeder is back by then. |
+| 1 | The report has a warning: the temperature limit is reached anyway, an overload limit is broken, or a feeder is still off. |
 | 2 | The command line or the study is wrong, or can't be read. The message says where. |
 | 3 | The report couldn't be written. |
 | 141 | The program that was reading the report stopped early, as `head` does. |
@@ -46,14 +67,22 @@ It's JSON, so start from [the example](examples/winter-evening.json). Times are 
 |-|-|
 | `from`, `until` | The time to follow. Start some hours before the first outage, and end some hours after the last. |
 | `look_ahead_minutes` | How far to look before each reconnection. It's 360 if it's left out. |
+| `minutes_between_closings` | The least time from one reconnection to the next, even for an essential feeder. With 5, one at 19:00 lets the next come at 19:05. Cuts neither wait for it nor start it. It's 0 if it's left out. |
 | `transformer` | The constants of the IEC 60076-7 thermal model, which are listed below. |
-| `limit` | `winding_celsius` for the hot spot, and optionally `oil_celsius` for the top oil. |
+| `limit` | `winding_celsius` for the hot spot, and optionally `oil_celsius` for the top oil and `overloads`, which are explained below. |
 | `air` | Readings, each with `at` and `celsius`, in order. They have to reach from `from` to one look-ahead past `until`. |
 | `rebounds` | Named kinds of surge. Each point of `growth` says that after `outage_minutes` off, demand is `peak_factor` times normal for `hold_minutes`. The excess then decays, with the time constant `decay_minutes`. |
 | `feeders` | Each has a `name` that doesn't look like another's, the name of its `rebound`, `load_kva`, and optionally `"essential": true`. `load_kva` is the normal load at even steps through the day from midnight, so 24 values are hourly and one is constant. |
 | `outages` | Each has `from`, `until`, and the names of its `feeders`. Leave those out to cut them all. |
 
 Air, loads and rebounds follow straight lines between the values that are given.
+
+`overloads` is a list in any order, such as
+`[{"kva": 15000, "minutes": 30}, {"kva": 18000, "minutes": 0}]`. Each lets the load be at or over
+`kva` for at most `minutes` in a row, so 0 means never. Every further minute of that run breaks it,
+and a minute under `kva` ends the run. Nothing before the study counts. Keep the look-ahead well
+above any `minutes`, since a run that's only too long after the look-ahead gets a warning but doesn't
+hold a feeder back.
 
 | In `transformer` | Meaning |
 |-|-|
@@ -65,7 +94,7 @@ Air, loads and rebounds follow straight lines between the values that are given.
 | `k11`, `k21`, `k22` | The model's constants for the kind of cooling. With 1 for each, the oil and the winding are simple lags. |
 | `paper` | `"kraft"` or `"upgraded"`. |
 
-[NOTES.md](NOTES.md) has the finer rules, and the questions that are open.
+[NOTES.md](NOTES.md) has the finer rules, and the questions that the owner has settled.
 
 ## How sure it is
 

@@ -2,12 +2,16 @@
   "from": "2027-07-14 12:00",
   "until": "2027-07-15 04:00",
   "look_ahead_minutes": 240,
+  "minutes_between_closings": 3,
   "transformer": {
     "rated_kva": 10000, "oil_rise": 52, "winding_rise": 26, "loss_ratio": 6,
     "oil_exponent": 0.8, "winding_exponent": 1.3, "oil_minutes": 210, "winding_minutes": 10,
     "k11": 0.5, "k21": 2, "k22": 2, "paper": "kraft"
   },
-  "limit": {"winding_celsius": 120, "oil_celsius": 105},
+  "limit": {
+    "winding_celsius": 120, "oil_celsius": 105,
+    "overloads": [{"kva": 15000, "minutes": 30}, {"kva": 18000, "minutes": 0}]
+  },
   "air": [
     {"at": "2027-07-14 12:00", "celsius": 18},
     {"at": "2027-07-14 15:00", "celsius": 20},

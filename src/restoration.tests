@@ -145,3 +145,9 @@ test "a wait is judged after its minute's reconnections, and a second outage has
   // B would fit at minute 60 if A weren't closed first.
   expect staged(limited_to(400.0, 0, study)).delays[1] == Delay { load: 8, switching: 9 }
 }
+
+test "a feeder that's due sooner can take an essential one's room, but not if they're due together" {
+  (due, expected) = each((59, "A@59"), (60, "B@60"))
+  feeders = [feeder("A", 100.0, [(0, due)]), essential(feeder("B", 400.0, [(0, 60)]))]
+  expect order(staged(limited_to(850.0, 0, study_of(feeders)))).cut(' ').0 == expected
+}
