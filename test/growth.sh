@@ -27,12 +27,13 @@ study() {
     }'
   cat <<END
   "look_ahead_minutes": 1,
+  "minutes_between_closings": $5,
   "transformer": {
     "rated_kva": 1000, "oil_rise": 52, "winding_rise": 26, "loss_ratio": 6,
     "oil_exponent": 0.8, "winding_exponent": 1.3, "oil_minutes": 210, "winding_minutes": 10,
     "k11": 0.5, "k21": 2, "k22": 2, "paper": "upgraded"
   },
-  "limit": {"winding_celsius": $4},
+  "limit": {"winding_celsius": $4, "overloads": $6},
   "rebounds": {
     "homes": {
       "growth": [{"outage_minutes": 120, "peak_factor": 2, "hold_minutes": 20}],
@@ -55,9 +56,9 @@ milliseconds() {
 }
 
 failed=0
-while read -r minutes_off who limit daily_reconnections kind; do
-  study 1 "$minutes_off" "$who" "$limit" > short.json
-  study 8 "$minutes_off" "$who" "$limit" > long.json
+while read -r minutes_off who limit gap overloads daily_reconnections kind; do
+  study 1 "$minutes_off" "$who" "$limit" "$gap" "$overloads" > short.json
+  study 8 "$minutes_off" "$who" "$limit" "$gap" "$overloads" > long.json
   short=$(milliseconds 8 short.json)
   long=$(milliseconds 1 long.json)
   grep -q '^Insulation life used' out
@@ -67,10 +68,12 @@ while read -r minutes_off who limit daily_reconnections kind; do
   echo "$kind: eight short studies took $short ms, and one long one took $long ms"
   [ "$long" -lt $((3 * short)) ] || failed=1
 done <<END
-5   both   120  276  brief outages
-25  both   120  2    overlapping outages
-10  turns  120  138  feeders cut in turn
-5   both   0    0    feeders that never fit
+5   both   120  0  []                            276  brief outages
+25  both   120  0  []                            2    overlapping outages
+10  turns  120  0  []                            138  feeders cut in turn
+5   both   0    0  []                            0    feeders that never fit
+5   both   120  2  []                            276  a gap between closings
+10  turns  120  0  [{"kva":1,"minutes":999999}]  138  a run that never ends
 END
 
 exit $failed

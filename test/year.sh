@@ -57,3 +57,18 @@ awk '
   $2 == "no" { if ($3 != extra[$1] || $3 != $4 + $5 + $6) wrong = 1; total += $3 }
   END { exit wrong || total == 0 }
 ' out
+
+# The same year, with overload limits and a minute between closings.
+overloads='"overloads": [{"kva": 1200, "minutes": 30}, {"kva": 1400, "minutes": 0}]'
+sed "s/\"limit\": {/\"minutes_between_closings\": 1, &$overloads, /" year.json > limited.json
+"$PROGRAM" limited.json > out
+
+test "$(grep -c '  on  ' out)" = 20160
+grep -Eq '^Minutes past an overload limit +0 +[1-9][0-9]*$' out
+
+# No two reconnections share a minute or reach 1,400 kVA. The causes add up, and both of these occur.
+awk '
+  $3 == "on" { if ($1 $2 == last || $5 >= 1400) wrong = 1; last = $1 $2; extra[$4] += $9 }
+  $2 == "no" { if ($3 != extra[$1] || $3 != $4 + $5 + $6) wrong = 1; load += $4; switching += $6 }
+  END { exit wrong || load == 0 || switching == 0 }
+' out
