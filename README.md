@@ -103,22 +103,30 @@ These are proved for every study:
   normal load times its surge, once, and one that's off adds nothing. The surge goes by the whole
   time off, and by what was left of the surge before.
 - Under those loads, from each reconnection to the end of its look-ahead, the finished timetable
-  keeps the transformer under its limit, whatever is reconnected later.
+  keeps the transformer under its temperature limit and breaks no overload limit, whatever is
+  reconnected later.
 - No feeder is reconnected while another that's waiting and fits has priority over it: by being
   essential, or else by being off longer, or else by being listed first.
-- No minute passes with a feeder waiting that fits. In the comparison, each feeder is off for just
-  its scheduled minutes.
+- The timetable's reconnections are never closer than the gap. No minute passes with a feeder waiting
+  that fits, unless the last reconnection was less than the gap ago. In the comparison, each feeder
+  is off for just its scheduled minutes.
 - No feeder is reconnected during one of its scheduled outages. Sorting and joining a feeder's outages
   neither adds a minute to them nor loses one.
 - Every minute for which a feeder is off is in exactly one of its interruptions, and no other minute
   is in any. An interruption's extra minutes, and a feeder's total, are exactly the minutes off that
   weren't scheduled.
+- Each of those minutes is given its cause by the rule above, and a feeder's three causes add up to
+  exactly its extra minutes.
 - The peaks are the highest temperatures of any minute under those loads, and every minute that isn't
   under the limit is found. The life used is the sum of each minute's aging, for the study's paper.
+- The peak load is the highest of the study's minutes, and its time is the first that has it. The
+  minutes that break an overload limit are counted exactly, and the first is found, with the first
+  listed limit that it breaks. A load that's at or over a limit always counts as that.
 - The report is made from that timetable and that comparison, and from nothing else but the study.
-- Apart from `--help` or a wrong command line, exit code 0 means that the limit isn't reached during
-  the study and every feeder is on in its last minute. Exit code 1 means that one of those isn't so,
-  and the report has a warning. With either, the whole report was written.
+- Apart from `--help` or a wrong command line, exit code 0 means that during the study the
+  temperature limit isn't reached and no overload limit is broken, and that every feeder is on in its
+  last minute. Exit code 1 means that one of those isn't so, and the report has a warning. With
+  either, the whole report was written.
 
 The proofs start from the study once it has been read, and end at the figures that go into the
 report. They use the program's own equations, so they don't show that those are right. They also
@@ -128,14 +136,17 @@ These are only tested:
 - The thermal, aging and surge equations, the daily load and the starting temperature, against closed
   forms and figures that were worked out separately. They haven't been compared with a real
   transformer.
+- That a load under an overload limit, or under the peak, only counts as reaching it when the
+  difference is the arithmetic's rounding.
 - Reading the command line and the file, and accepting those that are valid.
 - Printing each figure in its place, the wording of the warnings, and when the notes are given.
 - That a study's time grows in step with its length.
 - That both restorations agree with a separate, plain model, on generated studies with many
-  transformers, papers and rebounds. The printed timetable, totals, comparison, warnings and notes
-  are read back and compared with the model's too.
+  transformers, papers, rebounds, overload limits and gaps. The printed timetable, totals, causes,
+  comparison, warnings and notes are read back and compared with the model's too.
 
 These are checked on every run: the file's ranges as it's read, and that the temperatures and the
 aging don't overflow. A study that fails either is refused. A year of three outages a day on 20
-feeders takes about two seconds and 60 MB, and longer if feeders spend much of it waiting. Time and
-memory grow in step with a study's length, which has no cap.
+feeders takes about two seconds and 70 MB, and longer if feeders spend much of it waiting. With 5
+minutes between closings it takes about 40 seconds, since each minute of each wait needs a whole
+look-ahead to find its cause. Time and memory grow in step with a study's length, which has no cap.

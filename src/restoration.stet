@@ -16,7 +16,10 @@ pub fn all_at_once(study: Study) -> Substation {
   no_waits = List<Cause?>.filled(study.feeders.size, none)
   var station = Substation.new(study)
   while station.now < study.minutes {
+    invariant keeps_to_the_schedule(station)
+
     for feeder in 0..study.feeders.size {
+      invariant keeps_to_the_schedule(station)
       invariant every earlier in 0..feeder { not station.is_waiting(earlier) }
 
       if station.is_waiting(feeder) { station.reconnect(feeder) }
@@ -56,6 +59,8 @@ pub fn staged(study: Study) -> Substation {
 
   var station = Substation.new(study)
   while station.now < study.minutes {
+    invariant every it in station.reconnections { keeps_to_overloads(study, station.kva, it.on_at) }
+
     while not station.is_in_gap() and next_feeder(station) is some(feeder) {
       invariant every it in station.reconnections {
         stays_under_limit(study, station.kva, it.on_at)

@@ -248,7 +248,10 @@ pub fn Substation.fits_load(self, feeder: Size) -> Bool {
     invariant every earlier in @now..minute { not breaks_any(@study.overloads, trial, earlier) }
 
     kva = @trial_kva(feeder, supply, minute)
-    if count_minute(edit runs, @study.overloads, kva) is not none { return false }
+    if count_minute(edit runs, @study.overloads, kva) is not none {
+      prove breaks_any(@study.overloads, trial, minute)
+      return false
+    }
   }
 
   true
@@ -278,11 +281,15 @@ pub fn Substation.fits_heat(self, feeder: Size) -> Bool {
 pub fn Substation.reconnect(edit self, feeder: Size) {
   proved require @now < @study.minutes, feeder < @study.feeders.size, @is_waiting(feeder)
 
-  claim identical(@kva, (old self).kva_with(feeder))
+  claim identical(@kva, (old self).kva_with(feeder)) and @delays == old @delays
   claim @reconnections
     == old @reconnections + [Reconnection { feeder, off_at: old @off_at(feeder), on_at: @now }]
   claim every time in 0..=@now {
     identical(heat_at(@study, @kva, time), heat_at(@study, old @kva, time))
+  }
+
+  claim every minute in 0..@now {
+    breaks_any(@study.overloads, @kva, minute) == breaks_any(@study.overloads, old @kva, minute)
   }
 
   claim every any_feeder in 0..@study.feeders.size {
