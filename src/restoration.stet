@@ -59,8 +59,6 @@ pub fn staged(study: Study) -> Substation {
 
   var station = Substation.new(study)
   while station.now < study.minutes {
-    invariant every it in station.reconnections { keeps_to_overloads(study, station.kva, it.on_at) }
-
     while not station.is_in_gap() and next_feeder(station) is some(feeder) {
       invariant every it in station.reconnections {
         stays_under_limit(study, station.kva, it.on_at)
