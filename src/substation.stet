@@ -230,6 +230,10 @@ fn Substation.trial_kva(self, feeder: Size, supply: Supply, minute: Size) -> F64
 pub fn Substation.fits(self, feeder: Size) -> Bool {
   proved require @now < @study.minutes, feeder < @study.feeders.size, @is_waiting(feeder)
 
+  claim result
+    == (keeps_to_overloads(@study, @kva_with(feeder), @now)
+      and stays_under_limit(@study, @kva_with(feeder), @now))
+
   @fits_load(feeder) and @fits_heat(feeder)
 }
 
