@@ -5,14 +5,14 @@ follows a substation transformer's oil and winding temperatures through the cuts
 minute at a time, and works out when to reconnect each feeder so that it doesn't overheat.
 
 A feeder is reconnected only when a look-ahead stays under the temperature limit and breaks no
-overload limit, and the gap since the last reconnection has passed. Among feeders that fit, essential
-ones go first, and then those off longest. The report has a switching timetable, each feeder's extra
-outage and its causes, and the peak temperatures, peak load and insulation life used, beside those of
-reconnecting everything at once.
+overload limit, and the gap since the last reconnection has passed. Among feeders that fit,
+essential ones go first, and then those off longest. The report has a switching timetable, each
+feeder's extra outage and its causes, and the peak temperatures, peak load and insulation life used,
+beside those of reconnecting everything at once.
 
 No room is kept for an essential feeder, so an ordinary feeder that's due sooner can take an
-essential one's room, even until the study ends. Ending their outages together lets the essential one
-be tried first.
+essential one's room, even until the study ends. Ending their outages together lets the essential
+one be tried first.
 
 ## Running it
 
@@ -38,7 +38,8 @@ closings, allows 15,000 kVA or more for 30 minutes, and never allows 18,000. Her
     Peak load kVA                              17138             19102
     Minutes past an overload limit                 0                29
 
-A row's load is that of its minute, after all of that minute's switchings, rounded down to whole kVA.
+A row's load is that of its minute, after all of that minute's switchings, rounded down to whole
+kVA.
 
 Each extra minute is judged after that minute's reconnections, by the look-ahead that the feeder
 would have if it were closed too. It's "For load" if that would break an overload limit, else "For
@@ -81,8 +82,8 @@ Air, loads and rebounds follow straight lines between the values that are given.
 `[{"kva": 15000, "minutes": 30}, {"kva": 18000, "minutes": 0}]`. Each lets the load be at or over
 `kva` for at most `minutes` in a row, so 0 means never. Every further minute of that run breaks it,
 and a minute under `kva` ends the run. Nothing before the study counts. Keep the look-ahead well
-above any `minutes`, since a run that's only too long after the look-ahead gets a warning but doesn't
-hold a feeder back.
+above any `minutes`: if a run only becomes too long after the look-ahead ends, the report warns of
+it, but it doesn't hold a feeder back.
 
 | In `transformer` | Meaning |
 |-|-|
@@ -107,25 +108,26 @@ These are proved for every study:
   reconnected later.
 - No feeder is reconnected while another that's waiting and fits has priority over it: by being
   essential, or else by being off longer, or else by being listed first.
-- The timetable's reconnections are never closer than the gap. No minute passes with a feeder waiting
-  that fits, unless the last reconnection was less than the gap ago. In the comparison, each feeder
-  is off for just its scheduled minutes.
-- No feeder is reconnected during one of its scheduled outages. Sorting and joining a feeder's outages
-  neither adds a minute to them nor loses one.
+- The timetable's reconnections are never closer than the gap. No minute passes with a feeder
+  waiting that fits, unless the last reconnection was less than the gap ago. In the comparison, each
+  feeder is off for just its scheduled minutes.
+- No feeder is reconnected during one of its scheduled outages. Sorting and joining a feeder's
+  outages neither adds a minute to them nor loses one.
 - Every minute for which a feeder is off is in exactly one of its interruptions, and no other minute
   is in any. An interruption's extra minutes, and a feeder's total, are exactly the minutes off that
   weren't scheduled.
 - Each of those minutes is given its cause by the rule above, and a feeder's three causes add up to
   exactly its extra minutes.
-- The peaks are the highest temperatures of any minute under those loads, and every minute that isn't
-  under the limit is found. The life used is the sum of each minute's aging, for the study's paper.
+- The peaks are the highest temperatures of any minute under those loads, and every minute that
+  isn't under the limit is found. The life used is the sum of each minute's aging, for the study's
+  paper.
 - The peak load is the highest of the study's minutes, and its time is the first that has it. The
   minutes that break an overload limit are counted exactly, and the first is found, with the first
   listed limit that it breaks. A load that's at or over a limit always counts as that.
 - The report is made from that timetable and that comparison, and from nothing else but the study.
 - Apart from `--help` or a wrong command line, exit code 0 means that during the study the
-  temperature limit isn't reached and no overload limit is broken, and that every feeder is on in its
-  last minute. Exit code 1 means that one of those isn't so, and the report has a warning. With
+  temperature limit isn't reached and no overload limit is broken, and that every feeder is on in
+  its last minute. Exit code 1 means that one of those isn't so, and the report has a warning. With
   either, the whole report was written.
 
 The proofs start from the study once it has been read, and end at the figures that go into the
@@ -133,8 +135,8 @@ report. They use the program's own equations, so they don't show that those are 
 don't show that a run ends, or that it doesn't crash.
 
 These are only tested:
-- The thermal, aging and surge equations, the daily load and the starting temperature, against closed
-  forms and figures that were worked out separately. They haven't been compared with a real
+- The thermal, aging and surge equations, the daily load and the starting temperature, against
+  closed forms and figures that were worked out separately. They haven't been compared with a real
   transformer.
 - That a load under an overload limit, or under the peak, only counts as reaching it when the
   difference is the arithmetic's rounding.

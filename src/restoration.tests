@@ -147,7 +147,7 @@ test "a wait is judged after its minute's reconnections, and a second outage has
 }
 
 test "a feeder that's due sooner can take an essential one's room, but not if they're due together" {
-  (due, expected) = each((59, "A@59"), (60, "B@60"))
+  (due, expected) = each((59, "A@59"), (60, "B@60 A@81"))
   feeders = [feeder("A", 100.0, [(0, due)]), essential(feeder("B", 400.0, [(0, 60)]))]
-  expect order(staged(limited_to(850.0, 0, study_of(feeders)))).cut(' ').0 == expected
+  expect order(staged(limited_to(850.0, 0, study_of(feeders)))) == expected
 }
