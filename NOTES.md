@@ -5,7 +5,8 @@ None. The six that were open are settled, and are at the end of this page.
 
 ## Rules that must always hold
 1. After I reconnect a feeder, the transformer stays under its temperature limit and breaks no
-   overload limit for the whole look-ahead, whatever else the timetable has me reconnect meanwhile.
+   overload limit for the whole look-ahead, whatever else the timetable has me reconnect meanwhile,
+   and whichever timers close.
 2. Among feeders that fit, essential ones go first, and then those that have been off longest.
 3. Reconnections are never closer than my gap, and the gap is the only thing that keeps a feeder
    waiting when it fits.
@@ -16,6 +17,9 @@ None. The six that were open are settled, and are at the end of this page.
    reconnecting everything at once is worked out in the same way.
 7. If the timetable overheats the transformer anyway, breaks an overload limit at any time in the
    study, or leaves a feeder off, I'm told.
+8. A feeder on a timer is off for exactly its scheduled minutes. A timer's closing isn't one of my
+   reconnections, so rules 1 to 3 neither hold it back nor rank it.
+9. A study with no timers gives the report that it gave before there were timers.
 
 ## Other rules
 - "Under the limit" is strict, and includes the moment of reconnection. Temperatures are checked at
@@ -27,6 +31,11 @@ None. The six that were open are settled, and are at the end of this page.
   those before. The first reconnection of a study waits for no gap.
 - A look-ahead's loads are those of the `look_ahead_minutes` minutes that begin with the
   reconnection's own. A run at or over an overload limit that began earlier counts whole.
+- A look-ahead includes every timer that closes within it, as rule 1 needs. So a feeder, even an
+  essential one, can wait for a timer that isn't due yet. If the timers alone would break a limit,
+  nothing is reconnected while its look-ahead would include that.
+- A timer's closing never brings the note that a look-ahead counted on a later cut. The cut of a
+  feeder on a timer does, like any other, if it's within the look-ahead of one of my reconnections.
 - A minute that breaks several overload limits counts once. The warning is of the first such minute,
   and names the first listed limit that it breaks.
 - A load that's short of a figure by less than a trillionth of it counts as that figure, since the
@@ -47,7 +56,8 @@ None. The six that were open are settled, and are at the end of this page.
   that's too hot only at the study's very start gets a warning, but a count of 0.
 - The peaks, the aging and the warnings only cover the study. So the report says that it ends too soon
   if, in the timetable or in the comparison, a look-ahead is still running or a feeder's demand is
-  still more than 1% over normal.
+  still more than 1% over normal. The comparison takes no notice of timers, so the note also comes
+  if a timer closes less than a look-ahead before the end.
 - Every day has 1,440 minutes, since South Africa has no clock changes.
 
 ### Settled by the owner
