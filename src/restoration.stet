@@ -5,6 +5,7 @@ import ./substation { Substation, keeps_to_overloads, stays_under_limit }
 import ./timetable { are_apart, is_on }
 
 // Reconnects each feeder in the minute that its outage ends, however hot the transformer gets.
+// A timer would do no different, so none is set.
 pub fn all_at_once(study: Study) -> Substation {
   claim identical(result.study, study) and result.now == study.minutes
   claim before Substation.pass_minute(at, _) {
@@ -41,13 +42,19 @@ spec fn keeps_to_the_schedule(station: Substation) -> Bool {
 }
 
 // Reconnects feeders one at a time, each as soon as it fits and the gap since the last has passed.
-// With no gap, several may fit in the same minute.
+// With no gap, several may fit in the same minute. Those on timers come back by themselves.
 pub fn staged(study: Study) -> Substation {
   claim identical(result.study, study) and result.now == study.minutes
 
-  // These are about the loads of the finished timetable, so no later reconnection spoils them.
-  claim every it in result.reconnections { stays_under_limit(study, result.kva, it.on_at) }
-  claim every it in result.reconnections { keeps_to_overloads(study, result.kva, it.on_at) }
+  // These are about the loads of the finished timetable, so no later closing spoils them.
+  claim every it in result.reconnections {
+    it.by_timer or stays_under_limit(study, result.kva, it.on_at)
+  }
+
+  claim every it in result.reconnections {
+    it.by_timer or keeps_to_overloads(study, result.kva, it.on_at)
+  }
+
   claim before Substation.reconnect(at, feeder) { is_first_in_line(at, feeder) }
   claim are_apart(result.reconnections, study.closing_gap)
 
@@ -57,15 +64,15 @@ pub fn staged(study: Study) -> Substation {
     every feeder, cause in causes { cause == cause_of_wait(at, feeder) }
   }
 
-  var station = Substation.new(study)
+  var station = Substation.with_timers(study)
   while station.now < study.minutes {
     while not station.is_in_gap() and next_feeder(station) is some(feeder) {
       invariant every it in station.reconnections {
-        stays_under_limit(study, station.kva, it.on_at)
+        it.by_timer or stays_under_limit(study, station.kva, it.on_at)
       }
 
       invariant every it in station.reconnections {
-        keeps_to_overloads(study, station.kva, it.on_at)
+        it.by_timer or keeps_to_overloads(study, station.kva, it.on_at)
       }
 
       station.reconnect(feeder)

@@ -1,6 +1,6 @@
 import ./delay { Delay }
 import ./overload { Overload }
-import ./samples { feeder, study_of }
+import ./samples { feeder, study_of, timed }
 import ./study { Feeder }
 import ./thermal { Limit }
 
@@ -150,4 +150,46 @@ test "a feeder that's due sooner can take an essential one's room, but not if th
   (due, expected) = each((59, "A@59"), (60, "B@60 A@81"))
   feeders = [feeder("A", 100.0, [(0, due)]), essential(feeder("B", 400.0, [(0, 60)]))]
   expect order(staged(limited_to(850.0, 0, study_of(feeders)))) == expected
+}
+
+test "a timer closes as its outage ends, whatever the heat, the load and the gap" {
+  heavy = timed(feeder("A", 3000.0, [(120, 150), (0, 60), (60, 130), (155, 160)]))
+  study = Study { ..limited_to(100.0, 0, study_of([heavy])), closing_gap: 30 }
+  station = staged(study)
+  expect order(station) == "A@150 A@160" and station.delays == [Delay {}]
+  expect station.kva == all_at_once(study).kva
+}
+
+test "a timer neither waits for the gap nor starts one, and doesn't end one" {
+  feeders = [
+    feeder("A", 10.0, [(0, 60)]),
+    feeder("B", 10.0, [(0, 60)]),
+    timed(feeder("S", 10.0, [(0, 59)])),
+    essential(timed(feeder("T", 10.0, [(0, 63)]))),
+  ]
+  expect order(staged(Study { ..study_of(feeders), closing_gap: 5 })) == "S@59 T@63 A@60 B@65"
+}
+
+// A would fit at minute 120 if T stayed off. Its minute agrees with a separate integration.
+test "a look-ahead sees the heat of a timer that's still to close" {
+  study =
+    study_of([essential(feeder("A", 330.0, [(0, 120)])), timed(feeder("T", 330.0, [(0, 125)]))])
+  station = staged(study)
+  expect order(station) == "T@125 A@146" and station.delays == [Delay { heat: 26 }, Delay {}]
+  expect station.history().all(heat => heat.winding() < 120.0)
+}
+
+// A is due at minute 60, so the last minute of that look-ahead is 179. T's surge is about 250 kVA.
+test "a look-ahead sees the load of a timer that closes in its last minute, and no later" {
+  (due, expected) = each((179, "T@179 A@212"), (180, "T@180 A@60"))
+  feeders = [feeder("A", 10.0, [(0, 60)]), timed(feeder("T", 100.0, [(0, due)]))]
+  expect order(staged(limited_to(255.0, 0, study_of(feeders)))) == expected
+}
+
+test "all at once takes no notice of timers" {
+  feeders = [feeder("A", 0.1, [(0, 60)]), feeder("B", 0.2, [(0, 60)]), feeder("C", 0.3, [(0, 60)])]
+  plain = study_of(feeders)
+  with_timer = study_of([feeders[0], feeders[1], timed(feeders[2])])
+  expect all_at_once(with_timer).kva == all_at_once(plain).kva
+  expect all_at_once(with_timer).reconnections == all_at_once(plain).reconnections
 }

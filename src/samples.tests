@@ -40,6 +40,8 @@ pub fn feeder(name: Str, kva: F64, outages: [(Size, Size)]) -> Feeder {
   }
 }
 
+pub fn timed(ordinary: Feeder) -> Feeder { Feeder { ..ordinary, has_timer: true } }
+
 // A small study file, which tests vary by replacing parts of its text.
 pub const file: Str = embed "../test/small.json"
 

@@ -9,7 +9,8 @@ import ./thermal { Limit, Transformer }
 pub data Feeder {
   name: Text,
   is_essential: Bool,
-  daily_kva: List<F64>,  // the normal load in each of the study's first 1,440 minutes
+  has_timer: Bool = false,  // it comes back as each outage ends, and can't be held back
+  daily_kva: List<F64>,     // the normal load in each of the study's first 1,440 minutes
   rebound: Rebound,
   schedule: Schedule,
 } where daily_kva.size == minutes_per_day

@@ -1,5 +1,6 @@
 // A substation as it goes through a study, a minute at a time. The scheduled cuts happen by
-// themselves, and the caller decides when each feeder is reconnected.
+// themselves, as do the closings of any timers that were set. The caller decides when each other
+// feeder is reconnected.
 import ./delay { Cause, Delay }
 import ./overload { are_runs, breaks_any, count_minute }
 import ./rebound { Surge }
@@ -21,7 +22,8 @@ pub type Substation {
   // another feeder is reconnected.
   pub readonly kva: List<F64>,
   runs: List<Size>,  // the minutes in a row that the load has been at or over each overload limit
-  supplies: List<Supply>,  // each feeder's latest
+  supplies: List<Supply>,  // each feeder's last in `reconnections`
+  // First all of the timers' closings, even those to come, and then the operator's so far.
   pub readonly reconnections: List<Reconnection>,
   pub readonly delays: List<Delay>,  // each feeder's so far
 }
@@ -33,7 +35,8 @@ pub type Substation {
   // No feeder is reconnected during one of its scheduled outages.
   claim every it in @reconnections {
     it.feeder < @study.feeders.size
-      and it.off_at <= it.on_at <= @now
+      and it.off_at <= it.on_at
+      and (it.by_timer or it.on_at <= @now)
       and it.on_at < min(@study.minutes, @supplies[it.feeder].off_at)
       and not @study.feeders[it.feeder].is_scheduled_off(it.on_at)
   }
@@ -142,6 +145,22 @@ pub fn Substation.new(study: Study) -> Substation {
   }
 }
 
+// Starts in the same way, but with every timer's closings already in the loads. They depend on the
+// schedule alone, and a look-ahead has to see those that are still to come.
+pub fn Substation.with_timers(study: Study) -> Substation {
+  claim identical(result.study, study) and result.now == 0
+
+  var station = Substation.new(study)
+  for index, feeder in study.feeders {
+    if not feeder.has_timer { continue }
+    for minute in 0..study.minutes {
+      if station.is_due(index, minute) { station.close(index, minute, by_timer: true) }
+    }
+  }
+
+  station
+}
+
 // The transformer is taken to have settled at the load and the air of the study's first minute.
 fn starting_heat(study: Study) -> Heat {
   study.transformer.settled(study.feeders.sum(feeder => feeder.normal_kva(0)), study.air[0])
@@ -169,7 +188,7 @@ fn add_demand(edit kva: [F64], feeder: Feeder, supply: Supply) {
   for minute in supply.on_at..supply.off_at { kva[minute] += supply.demand(feeder, minute) }
 }
 
-// Returns when the feeder went off, or if it's on, when it will.
+// Returns when the feeder went off, or will, with no closing yet to bring it back.
 pub fn Substation.off_at(self, feeder: Size) -> Size {
   claim every minute in result..@kva.size { not is_on(@study, @reconnections, feeder, minute) }
   claim result == 0 or is_on(@study, @reconnections, feeder, result - 1)
@@ -194,30 +213,37 @@ pub fn Substation.is_waiting(self, feeder: Size) -> Bool {
         or @study.feeders[feeder].is_scheduled_off(@now))
   }
 
-  @off_at(feeder) <= @now and not @study.feeders[feeder].is_scheduled_off(@now)
+  @is_due(feeder, @now)
 }
 
-// True if the last reconnection was too recent for there to be another now.
+fn Substation.is_due(self, feeder: Size, minute: Size) -> Bool {
+  @off_at(feeder) <= minute and not @study.feeders[feeder].is_scheduled_off(minute)
+}
+
+// True if the operator's last reconnection was too recent for there to be another now.
 pub fn Substation.is_in_gap(self) -> Bool {
-  claim result == any it in @reconnections { @now - it.on_at < @study.closing_gap }
+  claim result
+    == any it in @reconnections { not it.by_timer and @now - it.on_at < @study.closing_gap }
 
-  @reconnections.last() is some(last) and @now - last.on_at < @study.closing_gap
+  @reconnections.last() is some(last)
+    and not last.by_timer
+    and @now - last.on_at < @study.closing_gap
 }
 
-// Returns the supply that a waiting feeder would have if it were reconnected now.
-fn Substation.next_supply(self, feeder: Size) -> Supply {
+// Returns the supply that a feeder would have if it came back at `on_at`.
+fn Substation.next_supply(self, feeder: Size, on_at: Size) -> Supply {
   last = @supplies[feeder]
   carried_over = last.surge.unrecovered_minutes(last.off_at - last.on_at)
   Supply {
-    on_at: @now,
-    off_at: @study.feeders[feeder].next_cut(@now, @kva.size),
-    surge: @study.feeders[feeder].rebound.after(F64(@now - last.off_at) + carried_over),
+    on_at,
+    off_at: @study.feeders[feeder].next_cut(on_at, @kva.size),
+    surge: @study.feeders[feeder].rebound.after(F64(on_at - last.off_at) + carried_over),
   }
 }
 
 // The loads that the transformer would carry if this feeder were reconnected now.
 pub spec fn Substation.kva_with(self, feeder: Size) -> [F64] {
-  with_demand(@kva, @study.feeders[feeder], @next_supply(feeder))
+  with_demand(@kva, @study.feeders[feeder], @next_supply(feeder, @now))
 }
 
 // Returns the load in one minute from now on, if this feeder had this supply too.
@@ -226,7 +252,7 @@ fn Substation.trial_kva(self, feeder: Size, supply: Supply, minute: Size) -> F64
   @kva[minute] + supply.demand(@study.feeders[feeder], minute)
 }
 
-// The look-ahead, which has a waiting feeder reconnected now and no other after it.
+// The look-ahead, which has a waiting feeder reconnected now, and after it only the timers.
 pub fn Substation.fits(self, feeder: Size) -> Bool {
   proved require @now < @study.minutes, feeder < @study.feeders.size, @is_waiting(feeder)
 
@@ -244,7 +270,7 @@ pub fn Substation.fits_load(self, feeder: Size) -> Bool {
   claim result == keeps_to_overloads(@study, @kva_with(feeder), @now)
 
   if @study.overloads.is_empty() { return true }
-  supply = @next_supply(feeder)
+  supply = @next_supply(feeder, @now)
   spec trial = @kva_with(feeder)
   var runs = copy @runs
   for minute in @now..@now + @study.look_ahead {
@@ -267,7 +293,7 @@ pub fn Substation.fits_heat(self, feeder: Size) -> Bool {
 
   claim result == stays_under_limit(@study, @kva_with(feeder), @now)
 
-  supply = @next_supply(feeder)
+  supply = @next_supply(feeder, @now)
   spec trial = @kva_with(feeder)
   proof past_is_settled(@study, @kva, trial, @now)
   var heat = @heat
@@ -303,12 +329,22 @@ pub fn Substation.reconnect(edit self, feeder: Size) {
     }
   }
 
-  supply = @next_supply(feeder)
+  @close(feeder, @now, by_timer: false)
+}
+
+// Only a timer's closing may be later than now, and those are all made before the operator's first.
+fn Substation.close(edit self, feeder: Size, on_at: Size, by_timer: Bool) {
+  proved require on_at < @study.minutes,
+    feeder < @study.feeders.size,
+    @is_due(feeder, on_at),
+    if by_timer { @now == 0 and @reconnections.all(it => it.by_timer) } else { on_at == @now }
+
+  supply = @next_supply(feeder, on_at)
   prove every minute in 0..@kva.size {
-    lasts(@study.feeders[feeder], @now, minute) == (@now <= minute < supply.off_at)
+    lasts(@study.feeders[feeder], on_at, minute) == (on_at <= minute < supply.off_at)
   }
 
-  @reconnections.push(Reconnection { feeder, off_at: @off_at(feeder), on_at: @now })
+  @reconnections.push(Reconnection { feeder, off_at: @off_at(feeder), on_at, by_timer })
   add_demand(edit @kva, @study.feeders[feeder], supply)
   @supplies[feeder] = supply
 }

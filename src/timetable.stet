@@ -3,13 +3,19 @@
 import ./rebound { Rebound, Surge }
 import ./study { Feeder, Study }
 
-// A feeder, by its place in the study, that went off and was brought back.
-pub data Reconnection { feeder: Size, off_at: Size, on_at: Size }
+// A feeder, by its place in the study, that went off and was brought back, by the operator or
+// else by its timer.
+pub data Reconnection { feeder: Size, off_at: Size, on_at: Size, by_timer: Bool = false }
 
-// Each reconnection comes at least `gap` minutes after every one that's listed before it.
+// The timers' closings are listed first. Each of the operator's reconnections comes at least `gap`
+// minutes after every one of the operator's that's listed before it.
 pub spec fn are_apart(timetable: [Reconnection], gap: Int) -> Bool {
   every later in 0..timetable.size {
-    every earlier in 0..later { timetable[later].on_at - timetable[earlier].on_at >= gap }
+    every earlier in 0..later {
+      if not timetable[earlier].by_timer {
+        not timetable[later].by_timer and timetable[later].on_at - timetable[earlier].on_at >= gap
+      }
+    }
   }
 }
 
