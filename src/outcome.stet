@@ -14,7 +14,13 @@ pub data Peak { value: F64, minute: Size }
 pub data Breach { minute: Size, limit: Size }
 
 // A stretch of time in which a feeder was off. `on_at` is none if it's still off at the end.
-pub data Interruption { feeder: Size, off_at: Size, on_at: Size?, extra_minutes: Size }
+pub data Interruption {
+  feeder: Size,
+  off_at: Size,
+  on_at: Size?,
+  extra_minutes: Size,
+  by_timer: Bool = false,
+}
 
 pub data Outcome {
   heats: List<Heat>,  // at each time from the study's start to its end, inclusive
@@ -25,7 +31,7 @@ pub data Outcome {
   life_used_minutes: F64,
   overheated_at: List<Size>,          // the times at which the transformer wasn't under its limit
   breaches: List<Breach>,             // in order of time
-  interruptions: List<Interruption>,  // in the order that they ended
+  interruptions: List<Interruption>,  // in the order of the reconnections, then any still off
   delays: List<Delay>,                // for each feeder
   ends_too_soon: Bool,                // to show all that its reconnections do
 }
@@ -240,7 +246,10 @@ spec fn lists_the_timetable(station: Substation, all: [Interruption]) -> Bool {
   all.size >= station.reconnections.size and every i, it in all {
     if i < station.reconnections.size {
       made = station.reconnections[i]
-      it.feeder == made.feeder and it.off_at == made.off_at and it.on_at == some(made.on_at)
+      it.feeder == made.feeder
+        and it.off_at == made.off_at
+        and it.on_at == some(made.on_at)
+        and it.by_timer == made.by_timer
     } else {
       it.on_at is none and it.off_at < station.now
     }
@@ -268,7 +277,10 @@ fn interruptions(station: Substation) -> List<Interruption> {
   claim lists_the_timetable(station, result)
   claim covers_each_minute_off(station, result)
 
-  var all = station.reconnections.map(it => interruption(station, it.feeder, it.off_at, it.on_at))
+  var all = station.reconnections.map(it => {
+    Interruption { ..interruption(station, it.feeder, it.off_at, it.on_at), by_timer: it.by_timer }
+  })
+
   for feeder in 0..station.study.feeders.size {
     invariant lists_the_timetable(station, all)
     invariant every other in 0..station.study.feeders.size {

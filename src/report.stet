@@ -21,8 +21,8 @@ type Switching { minute: Size, cells: List<Text> }
 fn timetable(study: Study, staged: Outcome) -> Text {
   if staged.interruptions.is_empty() { return "No outage is scheduled.\n" }
 
-  // The sort is stable, so in one minute the cuts come first, and then reconnections in their
-  // order.
+  // The sort is stable, so in one minute the cuts come first, then the timers by feeder, and
+  // then the reconnections in their order.
   var switchings = List<Switching>()
   for cut in staged.interruptions.sorted_by(it => it.feeder) {
     switchings.push(switching(study, staged, cut.off_at, "off", cut.feeder))
@@ -30,7 +30,8 @@ fn timetable(study: Study, staged: Outcome) -> Text {
 
   for cut in staged.interruptions {
     on_at = cut.on_at else continue
-    var reconnection = switching(study, staged, on_at, "on", cut.feeder)
+    action = if cut.by_timer { "timer" } else { "on" }
+    var reconnection = switching(study, staged, on_at, action, cut.feeder)
     reconnection.cells.append(["{on_at - cut.off_at}", "{cut.extra_minutes}"])
     switchings.push(reconnection)
   }
@@ -158,7 +159,7 @@ fn verdict(study: Study, staged: Outcome, at_once: Outcome) -> Text {
 
 fn looked_ahead_to_a_cut(study: Study, staged: Outcome) -> Bool {
   cuts = staged.interruptions.map(it => it.off_at).sorted()
-  staged.interruptions.filter_map(it => it.on_at).any(on_at => {
+  staged.interruptions.filter(it => not it.by_timer).filter_map(it => it.on_at).any(on_at => {
     next_cut = cuts.get(cuts.partition_point(cut => cut < on_at)) else return false
     next_cut < on_at + study.look_ahead
   })

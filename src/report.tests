@@ -1,6 +1,6 @@
 import ./overload { Overload }
 import ./restoration
-import ./samples { feeder, study_of }
+import ./samples { feeder, study_of, timed }
 import ./study { Feeder }
 
 fn report_for(feeders: [Feeder]) -> Text { report_of(study_of(feeders)) }
@@ -148,4 +148,28 @@ test "the verdict on overloads follows both lines of a warning of heat" {
       + "WARNING: this timetable first breaks an overload limit (1299.5 kVA, 7 min)"
       + " at 1970-01-01 00:07.\n"
   )
+}
+
+test "in one minute, cuts are listed first, then timers by feeder, and then reconnections" {
+  report = report_for([
+    feeder("A", 10.0, [(0, 60)]),
+    timed(feeder("B", 10.0, [(30, 60)])),
+    timed(Feeder { ..feeder("C", 10.0, [(0, 60)]), is_essential: true }),
+    feeder("D", 10.0, [(60, 300)]),
+  ])
+  expect report.lines()[5..9].map(line => line.words().list()[1..4].join(" "))
+    == ["01:00 off D", "01:00 timer B", "01:00 timer C", "01:00 on A"]
+}
+
+test "a timer has no look-ahead to count on a cut, but a reconnection's can count on a timer's" {
+  first = feeder("A", 10.0, [(0, 60)])
+  later = feeder("B", 10.0, [(100, 400)])
+  expect not report_for([timed(first), later]).contains("A look-ahead counted")
+  expect report_for([first, timed(later)]).contains("A look-ahead counted")
+}
+
+test "a timer doesn't change when a study ends too soon" {
+  end = each(480, 481)
+  report = report_for([timed(feeder("A", 100.0, [(400, end)]))])
+  expect report.contains("The study ends too soon") == (end == 481)
 }
