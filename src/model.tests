@@ -111,6 +111,12 @@ fn DrawnFeeder.feeder(self, name: Str) -> Feeder {
   }
 }
 
+fn on_timers(study: Study, timers: [Bool]) -> Study {
+  feeders =
+    List.filled_by(study.feeders.size, i => Feeder { ..study.feeders[i], has_timer: timers[i] })
+  Study { ..study, feeders }
+}
+
 data Breaker {
   is_on: Bool = true,
   minutes: Int = 0,  // since it was last switched
@@ -209,8 +215,16 @@ fn Model.cut(edit self, study: Study) {
   }
 }
 
-fn Model.close(edit self, i: Size) {
-  @log("on", i, [@breakers[i].minutes, @breakers[i].extra - @breakers[i].extra_when_cut])
+fn Model.run_timers(edit self, study: Study) {
+  for i, feeder in study.feeders {
+    if feeder.has_timer and not @breakers[i].is_on and not is_scheduled(feeder, @now) {
+      @close(i, "timer")
+    }
+  }
+}
+
+fn Model.close(edit self, i: Size, action: Str = "on") {
+  @log(action, i, [@breakers[i].minutes, @breakers[i].extra - @breakers[i].extra_when_cut])
   edit breaker = @breakers[i]
   breaker = Breaker {
     ..breaker,
@@ -243,6 +257,7 @@ fn Model.tick(edit self, study: Study) {
   @now += 1
   if @pause > 0 { @pause -= 1 }
   @cut(study)
+  @run_timers(study)
 }
 
 // Returns the first limit that the minute just gone has broken.
@@ -339,9 +354,10 @@ fn highest(values: [F64]) -> F64 { values.max_by(it => it) else panic("never emp
 
 fn check_outcome(actual: Outcome, run: Run) {
   for time, winding in run.windings { expect actual.heats[time].winding().is_near(winding, 1e-6) }
-  expect actual.interruptions.filter_map(
-    it => it.on_at.map(at => (Int(it.feeder), Int(it.off_at), Int(at)))
-  ) == run.order
+  expect actual.interruptions
+      .filter(it => not it.by_timer)
+      .filter_map(it => it.on_at.map(at => (Int(it.feeder), Int(it.off_at), Int(at))))
+    == run.order
   expect actual.winding_peak.value.is_near(highest(run.windings), 1e-6)
   expect actual.oil_peak.value.is_near(highest(run.oils), 1e-6)
   expect actual.life_used_minutes.is_near(run.life, run.life * 1e-6)
@@ -361,7 +377,8 @@ fn check_outcome(actual: Outcome, run: Run) {
 // Checks the report that has this restoration as its timetable, and the other as its comparison.
 fn check_against_model(study: Study, is_staged: Bool) {
   kinds = [is_staged, not is_staged]
-  runs = kinds.map(staged => Run.of(study, staged))
+  without_timers = on_timers(study, [false; 4])
+  runs = kinds.map(staged => Run.of(if staged { study } else { without_timers }, staged))
   outcomes = kinds.map(staged => {
     Outcome.of(if staged { restoration.staged(study) } else { restoration.all_at_once(study) })
   })
@@ -477,6 +494,13 @@ test "the timetable matches the model's" (drawn: Drawn) {
   check_against_model(drawn.study(), is_staged: true)
 }
 
+test "the timetable matches the model's when feeders have timers" (
+  drawn: Drawn,
+  timers: [Bool; 4],
+) {
+  check_against_model(on_timers(drawn.study(), timers), is_staged: true)
+}
+
 test "reconnecting all at once matches the model" (drawn: Drawn) {
   check_against_model(drawn.study(), is_staged: false)
 }
@@ -535,4 +559,30 @@ test "the timetable matches the model's when every limit is tight" {
   }
 
   check_against_model(drawn.study(), is_staged: true)
+}
+
+// Generated studies seldom have a feeder held back by a timer that's still to close.
+test "the timetable matches the model's when timers close inside tight look-aheads" {
+  early: [DrawnOutage?; 2] = [DrawnOutage { start: 0, length: 10 }, none]
+  late: [DrawnOutage?; 2] = [DrawnOutage { start: 0, length: 12 }, none]
+  cut_twice: [DrawnOutage?; 2] = [
+    DrawnOutage { start: 1, length: 8 },
+    DrawnOutage { start: 9, length: 2 },
+  ]
+  drawn = Drawn {
+    feeders: [
+      DrawnFeeder { is_essential: false, load: 7, outages: late },
+      DrawnFeeder { is_essential: false, load: 6, outages: cut_twice },
+      DrawnFeeder { is_essential: true, load: 5, outages: early },
+      DrawnFeeder { is_essential: false, load: 1, outages: early },
+    ],
+    look_ahead: each(2, 6),
+    limit: each(7, 12),
+    oil_limit: none,
+    overloads: [each<DrawnOverload?>(none, DrawnOverload { level: 6, minutes: 4 }), none],
+    closing_gap: 4,
+  }
+
+  timers = [each(false, true), each(false, true), each(false, true), false]
+  check_against_model(on_timers(drawn.study(), timers), is_staged: true)
 }
