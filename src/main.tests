@@ -99,12 +99,12 @@ fn evening(fields: [Str]) -> Text {
 }
 
 fn feeder(name: Str, load_kva: Str) -> Text {
-  essential = name == "Clinic"
+  essential = name == "Clinic" or name == "Pumps"
   `{"rebound": "homes", `
     + "\"name\": \"{name}\", \"essential\": {essential}, \"load_kva\": [{load_kva}]}"
 }
 
-// Lists feeders by their names and loads. Clinic is the essential one.
+// Lists feeders by their names and loads. Clinic and Pumps are the essential ones.
 fn feeders(all: [(Str, Str)]) -> Text {
   "\"feeders\": [{all.map(((name, load_kva)) => feeder(name, load_kva)).join(", ")}]"
 }
@@ -409,5 +409,258 @@ test "a gap that isn't whole is refused" with scenarios {
     result = run_command("", input)
     expect result.exit_code == 2 and result.stdout == ""
     expect result.stderr.contains("minutes_between_closings")
+  })
+}
+
+// Gives the feeders with these names a value for "timer".
+fn with_timers(listed: Str, names: [Str], value: Str = "true") -> Text {
+  var text: Text = listed
+  for name in names {
+    text = text.replace("\"{name}\"", "\"{name}\", \"timer\": {value}")
+  }
+
+  text
+}
+
+test "a timer goes ahead of an essential feeder, which waits for heat" with scenarios {
+  input = evening([
+    `"look_ahead_minutes": 120`,
+    `"limit": {"winding_celsius": 72}`,
+    with_timers(
+      with_timers(feeders([("Flats", "400"), ("Clinic", "300")]), ["Flats"]),
+      ["Clinic"],
+      "false",
+    ),
+    outages([("17:00", "19:00", "")]),
+  ])
+  report = """
+    Switching timetable
+    Time              Switch  Feeder  Load kVA  Oil °C  Winding °C  Minutes off  Extra minutes
+    2027-07-14 17:00  off     Flats          0    47.8        64.1
+    2027-07-14 17:00  off     Clinic         0    47.8        64.1
+    2027-07-14 19:00  timer   Flats        800    32.9        27.8          120              0
+    2027-07-14 19:17  on      Clinic      1198    35.6        48.9          137             17
+
+    Extra outage
+    Feeder  Essential  Extra minutes  For load  For heat  For switching
+    Flats   no                     0         0         0              0
+    Clinic  yes                   17         0        17              0
+
+    Heat and aging
+                                      This timetable       All at once
+    Peak winding °C                             71.8              76.6
+      reached at                    2027-07-14 19:39  2027-07-14 19:25
+    Peak oil °C                                 47.8              47.8
+      reached at                    2027-07-14 16:00  2027-07-14 16:00
+    Minutes at or over the limit                   0                30
+    Insulation life used, hours                 0.11              0.14
+    Peak load kVA                               1198              1400
+      reached at                    2027-07-14 19:17  2027-07-14 19:00
+    Minutes past an overload limit                 0                 0
+
+    This timetable stays under the limit (winding 72 °C).
+
+    """
+  check_report(input, 0, report)
+}
+
+test "timers close after the cuts and before the reconnections, and outside the gap"
+    with scenarios {
+  input = evening([
+    `"look_ahead_minutes": 120, "minutes_between_closings": 5`,
+    `"limit": {"winding_celsius": 140}`,
+    with_timers(
+      feeders([
+        ("Shops", "100"),
+        ("Flats", "80"),
+        ("Farms", "60"),
+        ("Pumps", "40"),
+        ("Mill", "30"),
+        ("Works", "20"),
+      ]),
+      ["Flats", "Pumps", "Mill"],
+    ),
+    outages([
+      ("17:30", "19:00", `"Flats"`),
+      ("17:00", "19:00", `"Shops", "Farms", "Pumps"`),
+      ("17:00", "19:02", `"Mill"`),
+      ("19:00", "20:00", `"Works"`),
+    ]),
+  ])
+  report = """
+    Switching timetable
+    Time              Switch  Feeder  Load kVA  Oil °C  Winding °C  Minutes off  Extra minutes
+    2027-07-14 17:00  off     Shops        100    31.3        37.5
+    2027-07-14 17:00  off     Farms        100    31.3        37.5
+    2027-07-14 17:00  off     Pumps        100    31.3        37.5
+    2027-07-14 17:00  off     Mill         100    31.3        37.5
+    2027-07-14 17:30  off     Flats         20    30.1        29.9
+    2027-07-14 19:00  off     Works        440    27.7        25.9
+    2027-07-14 19:00  timer   Flats        440    27.7        25.9           90              0
+    2027-07-14 19:00  timer   Pumps        440    27.7        25.9          120              0
+    2027-07-14 19:00  on      Shops        440    27.7        25.9          120              0
+    2027-07-14 19:02  timer   Mill         500    27.9        27.6          122              0
+    2027-07-14 19:05  on      Farms        620    28.1        30.3          125              5
+    2027-07-14 20:00  on      Works        352    30.4        38.4           60              0
+
+    Extra outage
+    Feeder  Essential  Extra minutes  For load  For heat  For switching
+    Shops   no                     0         0         0              0
+    Flats   no                     0         0         0              0
+    Farms   no                     5         0         0              5
+    Pumps   yes                    0         0         0              0
+    Mill    no                     0         0         0              0
+    Works   no                     0         0         0              0
+
+    Heat and aging
+                                      This timetable       All at once
+    Peak winding °C                             41.2              41.5
+      reached at                    2027-07-14 19:25  2027-07-14 19:24
+    Peak oil °C                                 31.3              31.3
+      reached at                    2027-07-14 16:00  2027-07-14 16:00
+    Minutes at or over the limit                   0                 0
+    Insulation life used, hours                 0.01              0.01
+    Peak load kVA                                620               620
+      reached at                    2027-07-14 19:05  2027-07-14 19:02
+    Minutes past an overload limit                 0                 0
+
+    This timetable stays under the limit (winding 140 °C).
+    A look-ahead counted on a later cut. If a cut is late or canceled, plan again.
+
+    """
+  check_report(input, 0, report)
+}
+
+test "timers that break the limits are warned of" with scenarios {
+  input = evening([
+    `"look_ahead_minutes": 120`,
+    `"limit": {"winding_celsius": 72, "overloads": [{"kva": 1300, "minutes": 5}]}`,
+    with_timers(feeders([("Flats", "400"), ("Clinic", "300")]), ["Flats", "Clinic"]),
+    outages([("17:00", "19:00", "")]),
+  ])
+  report = """
+    Switching timetable
+    Time              Switch  Feeder  Load kVA  Oil °C  Winding °C  Minutes off  Extra minutes
+    2027-07-14 17:00  off     Flats          0    47.8        64.1
+    2027-07-14 17:00  off     Clinic         0    47.8        64.1
+    2027-07-14 19:00  timer   Flats       1400    32.9        27.8          120              0
+    2027-07-14 19:00  timer   Clinic      1400    32.9        27.8          120              0
+
+    Extra outage
+    Feeder  Essential  Extra minutes  For load  For heat  For switching
+    Flats   no                     0         0         0              0
+    Clinic  yes                    0         0         0              0
+
+    Heat and aging
+                                      This timetable       All at once
+    Peak winding °C                             76.6              76.6
+      reached at                    2027-07-14 19:25  2027-07-14 19:25
+    Peak oil °C                                 47.8              47.8
+      reached at                    2027-07-14 16:00  2027-07-14 16:00
+    Minutes at or over the limit                  30                30
+    Insulation life used, hours                 0.14              0.14
+    Peak load kVA                               1400              1400
+      reached at                    2027-07-14 19:00  2027-07-14 19:00
+    Minutes past an overload limit                 7                 7
+
+    WARNING: this timetable first reaches the limit (winding 72 °C) at 2027-07-14 19:15.
+    That's outside every look-ahead, and comes from feeders that are already on.
+    WARNING: this timetable first breaks an overload limit (1300 kVA, 5 min) at 2027-07-14 19:05.
+
+    """
+  check_report(input, 1, report)
+}
+
+test "a timer's outages that touch or overlap are one, and its surge carries over" with scenarios {
+  input = evening([
+    `"look_ahead_minutes": 120`,
+    `"limit": {"winding_celsius": 140}`,
+    with_timers(feeders([("Flats", "400"), ("Shops", "100")]), ["Flats"]),
+    outages([
+      ("16:30", "17:00", `"Flats"`),
+      ("17:00", "17:45", `"Flats"`),
+      ("17:30", "18:00", `"Flats"`),
+      ("18:05", "18:15", `"Flats"`),
+    ]),
+  ])
+  report = """
+    Switching timetable
+    Time              Switch  Feeder  Load kVA  Oil °C  Winding °C  Minutes off  Extra minutes
+    2027-07-14 16:30  off     Flats        100    37.8        48.3
+    2027-07-14 18:00  timer   Flats        900    31.2        28.8           90              0
+    2027-07-14 18:05  off     Flats        100    32.6        38.8
+    2027-07-14 18:15  timer   Flats        900    32.0        34.9           10              0
+
+    Extra outage
+    Feeder  Essential  Extra minutes  For load  For heat  For switching
+    Flats   no                     0         0         0              0
+    Shops   no                     0         0         0              0
+
+    Heat and aging
+                                      This timetable       All at once
+    Peak winding °C                             56.2              56.2
+      reached at                    2027-07-14 18:38  2027-07-14 18:38
+    Peak oil °C                                 37.8              37.8
+      reached at                    2027-07-14 16:00  2027-07-14 16:00
+    Minutes at or over the limit                   0                 0
+    Insulation life used, hours                 0.02              0.02
+    Peak load kVA                                900               900
+      reached at                    2027-07-14 18:00  2027-07-14 18:00
+    Minutes past an overload limit                 0                 0
+
+    This timetable stays under the limit (winding 140 °C).
+
+    """
+  check_report(input, 0, report)
+}
+
+test "a timer closes in the study's last minute" with scenarios {
+  input = evening([
+    `"look_ahead_minutes": 120`,
+    `"limit": {"winding_celsius": 140}`,
+    with_timers(feeders([("Flats", "400"), ("Clinic", "300")]), ["Flats"]),
+    outages([("22:00", "22:59", `"Flats"`)]),
+  ])
+  report = """
+    Switching timetable
+    Time              Switch  Feeder  Load kVA  Oil °C  Winding °C  Minutes off  Extra minutes
+    2027-07-14 22:00  off     Flats        300    47.8        64.1
+    2027-07-14 22:59  timer   Flats       1093    40.3        40.7           59              0
+
+    Extra outage
+    Feeder  Essential  Extra minutes  For load  For heat  For switching
+    Flats   no                     0         0         0              0
+    Clinic  yes                    0         0         0              0
+
+    Heat and aging
+                                      This timetable       All at once
+    Peak winding °C                             64.1              64.1
+      reached at                    2027-07-14 16:00  2027-07-14 16:00
+    Peak oil °C                                 47.8              47.8
+      reached at                    2027-07-14 16:00  2027-07-14 16:00
+    Minutes at or over the limit                   0                 0
+    Insulation life used, hours                 0.12              0.12
+    Peak load kVA                               1093              1093
+      reached at                    2027-07-14 22:59  2027-07-14 22:59
+    Minutes past an overload limit                 0                 0
+
+    This timetable stays under the limit (winding 140 °C).
+    The study ends too soon, so the peaks and aging may miss some surge.
+
+    """
+  check_report(input, 0, report)
+}
+
+test "a timer that isn't true or false is refused" with scenarios {
+  input = evening([
+    `"look_ahead_minutes": 120`,
+    `"limit": {"winding_celsius": 140}`,
+    with_timers(feeders([("Flats", "400"), ("Clinic", "300")]), ["Clinic"], `"yes"`),
+    outages([("17:00", "19:00", "")]),
+  ])
+  with_tool(() => {
+    result = run_command("", input)
+    expect result.exit_code == 2 and result.stdout == ""
+    expect result.stderr.contains("feeders[1].timer")
   })
 }

@@ -32,7 +32,14 @@ data StudyFile {
 
 data LimitEntry { winding_celsius: F64, oil_celsius: F64? = none, overloads: List<Overload> = [] }
 data Reading { at: LocalTime, celsius: AirCelsius }
-data FeederEntry { name: Name, essential: Bool = false, load_kva: DailyLoad, rebound: Text }
+
+data FeederEntry {
+  name: Name,
+  essential: Bool = false,
+  timer: Bool = false,
+  load_kva: DailyLoad,
+  rebound: Text,
+}
 
 // An outage that doesn't list its feeders cuts them all.
 data OutageEntry { from: LocalTime, until: LocalTime, feeders: List<Text>? = none }
@@ -147,6 +154,7 @@ fn StudyFile.feeder(self, index: Size) -> Feeder {
   Feeder {
     name: entry.name,
     is_essential: entry.essential,
+    has_timer: entry.timer,
     daily_kva: List.filled_by(
       minutes_per_day,
       minute => load.at(F64(@from.plus(minute).minute_of_day())),

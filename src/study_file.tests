@@ -52,6 +52,20 @@ test "the gap between closings is a whole number from 0, and is 0 if it's left o
   expect refusal_of_gap(each("1.5", `"5"`, "null")).starts_with(`"minutes_between_closings"`)
 }
 
+fn with_timer(value: Str) -> Text {
+  samples.file.replace(`"essential"`, `"timer": ` + value + `, "essential"`)
+}
+
+test "a timer is true or false, and is false if it's left out" {
+  has_timer = each(false, true)
+  expect parse(with_timer("{has_timer}")).feeders.map(it => it.has_timer) == [false, has_timer]
+}
+
+test "any other timer is refused by its place" {
+  value = each("null", "0", "1", `"true"`, `"yes"`, "[]", `{}`)
+  expect refusal(samples.file, with_timer(value)).starts_with(`"feeders[1].timer"`)
+}
+
 fn with_overloads(list: Str) -> Text {
   samples.file.replace(`celsius": 120`, `celsius": 120, "overloads": ` + list)
 }
