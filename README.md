@@ -14,6 +14,8 @@ No room is kept for an essential feeder, so an ordinary feeder that's due sooner
 essential one's room, even until the study ends. Ending their outages together lets the essential
 one be tried first.
 
+A feeder on a timer can't be held back, so the timetable plans the others around it.
+
 ## Running it
 
     stet build
@@ -73,7 +75,7 @@ It's JSON, so start from [the example](examples/winter-evening.json). Times are 
 | `limit` | `winding_celsius` for the hot spot, and optionally `oil_celsius` for the top oil and `overloads`, which are explained below. |
 | `air` | Readings, each with `at` and `celsius`, in order. They have to reach from `from` to one look-ahead past `until`. |
 | `rebounds` | Named kinds of surge. Each point of `growth` says that after `outage_minutes` off, demand is `peak_factor` times normal for `hold_minutes`. The excess then decays, with the time constant `decay_minutes`. |
-| `feeders` | Each has a `name` that doesn't look like another's, the name of its `rebound`, `load_kva`, and optionally `"essential": true`. `load_kva` is the normal load at even steps through the day from midnight, so 24 values are hourly and one is constant. |
+| `feeders` | Each has a `name` that doesn't look like another's, the name of its `rebound`, `load_kva`, and optionally `"essential": true` and `"timer": true`, which is explained below. `load_kva` is the normal load at even steps through the day from midnight, so 24 values are hourly and one is constant. |
 | `outages` | Each has `from`, `until`, and the names of its `feeders`. Leave those out to cut them all. |
 
 Air, loads and rebounds follow straight lines between the values that are given.
@@ -84,6 +86,15 @@ Air, loads and rebounds follow straight lines between the values that are given.
 and a minute under `kva` ends the run. Nothing before the study counts. Keep the look-ahead well
 above any `minutes`: if a run only becomes too long after the look-ahead ends, the report warns of
 it, but it doesn't hold a feeder back.
+
+`timer` is true or false, and false if it's left out. A feeder on a timer comes back in the minute
+that its outage ends, however hot or loaded the transformer is, with a surge like any other's and no
+extra minutes. Its closing isn't one of the operator's reconnections: it isn't ranked, even if the
+feeder is essential, it needs no look-ahead, and it neither waits for the gap nor starts one. Its
+row says `timer` in place of `on`. Within a minute the cuts come first, then the timers in the order
+that their feeders are listed, and then the reconnections. Every look-ahead includes the timers that
+will close within it, so a feeder, even an essential one, may wait for a timer that isn't due yet.
+If the timers break a limit by themselves, the report warns of it.
 
 | In `transformer` | Meaning |
 |-|-|

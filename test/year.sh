@@ -72,3 +72,18 @@ awk '
   $2 == "no" { if ($3 != extra[$1] || $3 != $4 + $5 + $6) wrong = 1; load += $4; switching += $6 }
   END { exit wrong || load == 0 || switching == 0 }
 ' out
+
+# That year again, with a timer on every other feeder.
+sed 's/"name": "F[0-9]*[02468]"/&, "timer": true/g' limited.json > timed.json
+"$PROGRAM" timed.json > out
+
+test "$(grep -c '  on  ' out)" = 10080
+test "$(grep -c '  timer  ' out)" = 10080
+grep -Eq '^Minutes past an overload limit +0 +[1-9][0-9]*$' out
+
+# Just those feeders close by timer, each after exactly its 150 minutes, and the rest keep the gap.
+awk '
+  $3 == "timer" { if ($4 !~ /[02468]$/ || $8 != 150 || $9 != 0) wrong = 1 }
+  $3 == "on" { if ($4 ~ /[02468]$/ || $1 $2 == last) wrong = 1; last = $1 $2 }
+  END { exit wrong }
+' out
