@@ -116,7 +116,9 @@ These are proved for every study:
   time off, and by what was left of the surge before.
 - Under those loads, from each reconnection to the end of its look-ahead, the finished timetable
   keeps the transformer under its temperature limit and breaks no overload limit, whatever is
-  reconnected later.
+  reconnected later and whichever timers close.
+- A feeder on a timer is off for exactly its scheduled minutes, and its three causes are all 0. Its
+  closings, and no others, are left out of the rules here for look-aheads, priority and the gap.
 - No feeder is reconnected while another that's waiting and fits has priority over it: by being
   essential, or else by being off longer, or else by being listed first.
 - The timetable's reconnections are never closer than the gap. No minute passes with a feeder
@@ -152,11 +154,13 @@ These are only tested:
 - That a load under an overload limit, or under the peak, only counts as reaching it when the
   difference is the arithmetic's rounding.
 - Reading the command line and the file, and accepting those that are valid.
-- Printing each figure in its place, the wording of the warnings, and when the notes are given.
+- Printing each figure in its place, the order of the rows, the wording of the warnings, and when
+  the notes are given.
+- That a study with no timers gives the same report as before there were any.
 - That a study's time grows in step with its length.
 - That both restorations agree with a separate, plain model, on generated studies with many
-  transformers, papers, rebounds, overload limits and gaps. The printed timetable, totals, causes,
-  comparison, warnings and notes are read back and compared with the model's too.
+  transformers, papers, rebounds, overload limits, gaps and timers. The printed timetable, totals,
+  causes, comparison, warnings and notes are read back and compared with the model's too.
 
 These are checked on every run: the file's ranges as it's read, and that the temperatures and the
 aging don't overflow. A study that fails either is refused. A year of three outages a day on 20

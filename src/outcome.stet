@@ -40,6 +40,9 @@ pub data Outcome {
 pub data Overflow {}
 
 pub fn Outcome.of(station: Substation) -> Outcome {
+  // no timer is still to close
+  proved require every it in station.reconnections { it.on_at <= station.now }
+
   // Only an overflow is refused.
   claim succeeds
     == (life_used_by(station.study, station.kva, station.now).is_finite()

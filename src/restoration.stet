@@ -1,8 +1,8 @@
 // The ways of bringing feeders back. Each returns the substation as it is at the study's end.
-import ./delay { Cause }
+import ./delay { Cause, Delay }
 import ./study { Study }
 import ./substation { Substation, keeps_to_overloads, stays_under_limit }
-import ./timetable { are_apart, is_on }
+import ./timetable { are_apart, is_on, keeps_to_its_timer }
 
 // Reconnects each feeder in the minute that its outage ends, however hot the transformer gets.
 // A timer would do no different, so none is set.
@@ -13,6 +13,7 @@ pub fn all_at_once(study: Study) -> Substation {
   }
 
   claim keeps_to_the_schedule(result)
+  claim every it in result.reconnections { not it.by_timer }
 
   no_waits = List<Cause?>.filled(study.feeders.size, none)
   var station = Substation.new(study)
@@ -58,6 +59,17 @@ pub fn staged(study: Study) -> Substation {
   claim before Substation.reconnect(at, feeder) { is_first_in_line(at, feeder) }
   claim are_apart(result.reconnections, study.closing_gap)
 
+  // A feeder on a timer is off for exactly its scheduled minutes, and only its timer closes it. No
+  // other feeder is let off the rules above.
+  claim every feeder in 0..study.feeders.size {
+    keeps_to_its_timer(study, result.reconnections, feeder)
+  }
+
+  claim every it in result.reconnections { it.by_timer == study.feeders[it.feeder].has_timer }
+  claim every index, feeder in study.feeders {
+    if feeder.has_timer { result.delays[index] == Delay {} }
+  }
+
   // Only the gap keeps anybody waiting for a minute in which their feeder fits.
   claim before Substation.pass_minute(at, _) { at.is_in_gap() or nobody_is_ready(at) }
   claim before Substation.pass_minute(at, causes) {
@@ -66,7 +78,10 @@ pub fn staged(study: Study) -> Substation {
 
   var station = Substation.with_timers(study)
   while station.now < study.minutes {
+    invariant obeys_the_timers(station)
+
     while not station.is_in_gap() and next_feeder(station) is some(feeder) {
+      invariant obeys_the_timers(station)
       invariant every it in station.reconnections {
         it.by_timer or stays_under_limit(study, station.kva, it.on_at)
       }
@@ -82,6 +97,12 @@ pub fn staged(study: Study) -> Substation {
   }
 
   station
+}
+
+spec fn obeys_the_timers(station: Substation) -> Bool {
+  study = station.study
+  every feeder in 0..study.feeders.size { keeps_to_its_timer(study, station.reconnections, feeder) }
+    and every it in station.reconnections { it.by_timer == study.feeders[it.feeder].has_timer }
 }
 
 spec fn is_ready(station: Substation, feeder: Size) -> Bool {

@@ -7,8 +7,8 @@ import ./rebound { Surge }
 import ./study { Feeder, Study }
 import ./thermal { Heat }
 import ./timetable {
-  Reconnection, are_apart, closings, extra_outage, is_on, kva_at, last_closed_at, last_surge, lasts,
-  uncut_kva,
+  Reconnection, are_apart, closings, extra_outage, is_on, keeps_to_its_timer, kva_at,
+  last_closed_at, last_surge, lasts, uncut_kva,
 }
 
 // A stretch of time in which a feeder is on. It lasts until the feeder's next scheduled cut.
@@ -39,6 +39,12 @@ pub type Substation {
       and (it.by_timer or it.on_at <= @now)
       and it.on_at < min(@study.minutes, @supplies[it.feeder].off_at)
       and not @study.feeders[it.feeder].is_scheduled_off(it.on_at)
+  }
+  // A timer closes as soon as the schedule lets it.
+  claim every it in @reconnections {
+    if it.by_timer {
+      is_all_scheduled(@study.feeders[it.feeder], it.off_at, it.on_at)
+    }
   }
   claim are_apart(@reconnections, 0)
   claim every feeder, supply in @supplies {
@@ -73,6 +79,10 @@ spec fn is_accounted_for(
   closings(study, reconnections, feeder, minute)
       + reconnections.count(it => it.feeder == feeder and it.off_at <= minute < it.on_at)
     == if minute < off_at { 1 } else { 0 }
+}
+
+spec fn is_all_scheduled(feeder: Feeder, from: Int, until: Int) -> Bool {
+  every minute in from..until { feeder.is_scheduled_off(minute) }
 }
 
 // The transformer's heat at `time`, if it has carried these loads since the study's start.
@@ -149,11 +159,35 @@ pub fn Substation.new(study: Study) -> Substation {
 // schedule alone, and a look-ahead has to see those that are still to come.
 pub fn Substation.with_timers(study: Study) -> Substation {
   claim identical(result.study, study) and result.now == 0
+  claim every it in result.reconnections { it.by_timer and study.feeders[it.feeder].has_timer }
+  claim every feeder in 0..study.feeders.size {
+    keeps_to_its_timer(study, result.reconnections, feeder)
+  }
 
   var station = Substation.new(study)
   for index, feeder in study.feeders {
+    invariant every it in station.reconnections {
+      it.by_timer and it.feeder < index and study.feeders[it.feeder].has_timer
+    }
+
+    invariant every earlier in 0..index {
+      keeps_to_its_timer(study, station.reconnections, earlier)
+    }
+
     if not feeder.has_timer { continue }
     for minute in 0..study.minutes {
+      invariant every it in station.reconnections {
+        it.by_timer and it.feeder <= index and study.feeders[it.feeder].has_timer
+      }
+
+      invariant every earlier in 0..index {
+        keeps_to_its_timer(study, station.reconnections, earlier)
+      }
+
+      invariant every earlier in 0..minute {
+        is_on(study, station.reconnections, index, earlier) != feeder.is_scheduled_off(earlier)
+      }
+
       if station.is_due(index, minute) { station.close(index, minute, by_timer: true) }
     }
   }
@@ -217,6 +251,12 @@ pub fn Substation.is_waiting(self, feeder: Size) -> Bool {
 }
 
 fn Substation.is_due(self, feeder: Size, minute: Size) -> Bool {
+  claim if @now <= minute < @study.minutes {
+    result
+      == not (is_on(@study, @reconnections, feeder, minute)
+        or @study.feeders[feeder].is_scheduled_off(minute))
+  }
+
   @off_at(feeder) <= minute and not @study.feeders[feeder].is_scheduled_off(minute)
 }
 
@@ -337,7 +377,21 @@ fn Substation.close(edit self, feeder: Size, on_at: Size, by_timer: Bool) {
   proved require on_at < @study.minutes,
     feeder < @study.feeders.size,
     @is_due(feeder, on_at),
-    if by_timer { @now == 0 and @reconnections.all(it => it.by_timer) } else { on_at == @now }
+    if by_timer {
+      @now == 0
+        and every it in @reconnections { it.by_timer }
+        and is_all_scheduled(@study.feeders[feeder], @off_at(feeder), on_at)
+    } else {
+      on_at == @now
+    }
+
+  claim every any_feeder in 0..@study.feeders.size {
+    every minute in 0..@kva.size {
+      is_on(@study, @reconnections, any_feeder, minute)
+        == (is_on(@study, old @reconnections, any_feeder, minute)
+          or (any_feeder == feeder and lasts(@study.feeders[feeder], on_at, minute)))
+    }
+  }
 
   supply = @next_supply(feeder, on_at)
   prove every minute in 0..@kva.size {

@@ -39,6 +39,17 @@ pub spec fn is_on(study: Study, timetable: [Reconnection], feeder: Size, minute:
   closings(study, timetable, feeder, minute) > 0
 }
 
+// In the whole study, a feeder that's on a timer is off in just the minutes that it's scheduled to
+// be.
+pub spec fn keeps_to_its_timer(study: Study, timetable: [Reconnection], feeder: Size) -> Bool {
+  feeder < study.feeders.size
+    and if study.feeders[feeder].has_timer {
+      every minute in 0..study.minutes {
+        is_on(study, timetable, feeder, minute) != study.feeders[feeder].is_scheduled_off(minute)
+      }
+    }
+}
+
 // How many of the minutes before `end` a feeder is off for, outside its scheduled outages.
 pub spec fn extra_outage(study: Study, timetable: [Reconnection], feeder: Size, end: Size) -> Int {
   if feeder >= study.feeders.size { return 0 }

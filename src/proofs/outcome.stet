@@ -48,7 +48,8 @@ proof fn counts_its_own(study: Study, it: Interruption, feeder: Size, end: Size)
 }
 
 proof fn totals_are_exact(station: Substation, all: [Interruption]) {
-  require lists_the_timetable(station, all),
+  require every it in station.reconnections { it.on_at <= station.now },
+    lists_the_timetable(station, all),
     covers_each_minute_off(station, all),
     every it in all { is_counted_exactly(station, it) }
   claim every feeder in 0..station.study.feeders.size {
