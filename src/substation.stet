@@ -420,7 +420,8 @@ pub fn Substation.pass_minute(edit self, causes: [Cause?]) {
   @now += 1
 }
 
-// True if a reconnection's look-ahead or its surge goes on past now.
+// True if a reconnection's look-ahead or its surge goes on past now. A timer's closing counts as
+// one here, as it does when everything is reconnected at once.
 pub fn Substation.is_recovering(self) -> Bool {
   @reconnections.any(it => @now < it.on_at + @study.look_ahead)
     or @supplies.any(it => @now < it.off_at and not it.surge.is_over(@now - it.on_at))
