@@ -40,7 +40,7 @@ pub data Outcome {
 pub data Overflow {}
 
 pub fn Outcome.of(station: Substation) -> Outcome {
-  // no timer is still to close
+  // No timer is still to close.
   proved require every it in station.reconnections { it.on_at <= station.now }
 
   // Only an overflow is refused.
