@@ -110,38 +110,41 @@ If the timers break a limit by themselves, the report warns of it.
 
 ## How sure it is
 
+Here a reconnection is one that the operator makes, and not a timer's closing. A waiting feeder fits
+if the transformer would keep to all of its limits for a whole look-ahead with that feeder closed.
+So a feeder can be held back by a limit that the timers, or the feeders already on, would break
+without it.
+
 These are proved for every study:
 - The transformer's load in each minute is that of the timetable. Each feeder that's on adds its
   normal load times its surge, once, and one that's off adds nothing. The surge goes by the whole
   time off, and by what was left of the surge before.
-- Under those loads, from each reconnection to the end of its look-ahead, the finished timetable
-  keeps the transformer under its temperature limit and breaks no overload limit, whatever is
-  reconnected later and whichever timers close.
-- A feeder on a timer is off for exactly its scheduled minutes, and its three causes are all 0. Its
-  closings, and no others, are left out of the rules here for look-aheads, priority and the gap.
-- No feeder is reconnected while another that's waiting and fits has priority over it: by being
-  essential, or else by being off longer, or else by being listed first.
-- The timetable's reconnections are never closer than the gap. No minute passes with a feeder
-  waiting that fits, unless the last reconnection was less than the gap ago. In the comparison, each
-  feeder is off for just its scheduled minutes.
-- No feeder is reconnected during one of its scheduled outages. Sorting and joining a feeder's
-  outages neither adds a minute to them nor loses one.
-- Every minute for which a feeder is off is in exactly one of its interruptions, and no other minute
-  is in any. An interruption's extra minutes, and a feeder's total, are exactly the minutes off that
-  weren't scheduled.
-- Each of those minutes is given its cause by the rule above, and a feeder's three causes add up to
-  exactly its extra minutes.
-- The peaks are the highest temperatures of any minute under those loads, and every minute that
-  isn't under the limit is found. The life used is the sum of each minute's aging, for the study's
-  paper.
+- From each reconnection to the end of its look-ahead, the transformer stays under its temperature
+  limit and breaks no overload limit, whatever the timetable reconnects later and whichever timers
+  close. Outside those look-aheads, it may break a limit.
+- A feeder on a timer is off for exactly its scheduled minutes, so it has no extra minutes for any
+  cause. Every other feeder comes back only by a reconnection.
+- Among waiting feeders that fit, an essential one is reconnected first, then the one that's been
+  off longest, and then the one that's listed first.
+- Reconnections are never closer than the gap, and only the gap keeps a feeder waiting when it fits.
+- In "All at once", each feeder is off for exactly its scheduled minutes.
+- No feeder comes back during one of its scheduled outages. Joining outages that touch or overlap
+  neither adds a minute to them nor loses one.
+- The timetable accounts for every minute that a feeder is off, exactly once. The extra minutes, in
+  each row and in a feeder's total, are exactly the minutes off that weren't scheduled.
+- Each extra minute is put down to load, heat or switching as "Running it" describes, and a feeder's
+  three causes add up to exactly its extra minutes.
+- The peak temperatures are the highest of any minute, and every minute that isn't under the
+  temperature limit is found.
+- The life used is the sum of each minute's aging, for the study's paper.
 - The peak load is the highest of the study's minutes, and its time is the first that has it. The
   minutes that break an overload limit are counted exactly, and the first is found, with the first
-  listed limit that it breaks. A load that's at or over a limit always counts as that.
-- The report is made from that timetable and that comparison, and from nothing else but the study.
+  listed limit that it breaks. A load that's at or over a limit always counts as reaching it.
+- The report is made from this timetable, "All at once" and the study, and from nothing else.
 - Apart from `--help` or a wrong command line, exit code 0 means that during the study the
   temperature limit isn't reached and no overload limit is broken, and that every feeder is on in
-  its last minute. Exit code 1 means that one of those isn't so, and the report has a warning. With
-  either, the whole report was written.
+  its last minute. Exit code 1 means that one of those isn't so, and the report has at least one
+  warning. With either, the whole report was written.
 
 The proofs start from the study once it has been read, and end at the figures that go into the
 report. They use the program's own equations, so they don't show that those are right. They also
@@ -154,8 +157,10 @@ These are only tested:
 - That a load under an overload limit, or under the peak, only counts as reaching it when the
   difference is the arithmetic's rounding.
 - Reading the command line and the file, and accepting those that are valid.
-- Printing each figure in its place, the order of the rows, the wording of the warnings, and when
-  the notes are given.
+- Counting the "Minutes at or over the limit", and picking the first of them for the warning.
+- Rounding each figure and printing it in its place, and the order of the rows.
+- That heat, overload and each feeder left off get a warning of their own, the wording of the
+  warnings, and when the notes are given.
 - That a study with no timers gives the same report as before there were any.
 - That a study's time grows in step with its length.
 - That both restorations agree with a separate, plain model, on generated studies with many
