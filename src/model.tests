@@ -106,6 +106,7 @@ fn DrawnFeeder.feeder(self, name: Str) -> Feeder {
     name,
     is_essential: @is_essential,
     daily_kva: List.filled_by(1440, minute => normal_kva(@load, minute)),
+    rebound_name: if @rebound is none { "homes" } else { "{name}'s" },
     rebound: @rebound.map(it => it.rebound()) else samples.homes,
     schedule: Schedule.of(outages),
   }
@@ -119,8 +120,9 @@ fn on_timers(study: Study, timers: [Bool]) -> Study {
 
 data Breaker {
   is_on: Bool = true,
-  minutes: Int = 0,  // since it was last switched
-  cold: F64 = 0.0,   // the minutes of outage that its appliances have to make up for
+  minutes: Int = 0,    // since it was last switched
+  cold: F64 = 0.0,     // the minutes of outage that its appliances have to make up for
+  coldest: F64 = 0.0,  // the most that `cold` has been when it was closed
   extra: Int = 0,
   extra_when_cut: Int = 0,
 }
@@ -232,6 +234,8 @@ fn Model.close(edit self, i: Size, action: Str = "on") {
     minutes: 0,
     cold: breaker.cold + F64(breaker.minutes),
   }
+
+  breaker.coldest = max(breaker.coldest, breaker.cold)
 }
 
 fn Model.tick(edit self, study: Study) {
@@ -487,7 +491,29 @@ fn check_printed_verdict(lines: [Str], study: Study, runs: [Run]) {
     expected.push("The study ends too soon, so the peaks and aging may miss some surge.")
   }
 
+  expected.append(model.notes_on_rebounds(study))
   expect lines.join("\n") == expected.join("\n")
+}
+
+fn Model.notes_on_rebounds(self, study: Study) -> List<Text> {
+  var uses = Map<Text, (F64, F64)>()  // each rebound's last point, and its longest outage
+  for i, feeder in study.feeders {
+    growth = feeder.rebound.growth
+    edit use =
+      uses.get_or_insert(feeder.rebound_name, (growth[growth.size - 1].outage_minutes, 0.0))
+    use.1 = max(use.1, (@breakers[i].coldest + 1e-9).floor())
+  }
+
+  var notes = List<Text>()
+  for name, (last, longest) in uses {
+    if longest <= last { continue }
+    notes.push(
+      "The surge may be too low: rebound \"{name}\" ends at {last} minutes, "
+        + "but is used for {longest}."
+    )
+  }
+
+  notes
 }
 
 test "the timetable matches the model's" (drawn: Drawn) {

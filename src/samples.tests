@@ -35,6 +35,7 @@ pub fn feeder(name: Str, kva: F64, outages: [(Size, Size)]) -> Feeder {
     name,
     is_essential: false,
     daily_kva: List.filled(1440, kva),
+    rebound_name: "homes",
     rebound: homes,
     schedule: Schedule.of(outages.map(((start, end)) => Outage { start, end })),
   }

@@ -11,6 +11,7 @@ pub data Feeder {
   is_essential: Bool,
   has_timer: Bool = false,  // it comes back as each outage ends, and can't be held back
   daily_kva: List<F64>,     // the normal load in each of the study's first 1,440 minutes
+  rebound_name: Text,
   rebound: Rebound,
   schedule: Schedule,
 } where daily_kva.size == minutes_per_day

@@ -159,6 +159,7 @@ fn StudyFile.feeder(self, index: Size) -> Feeder {
       minutes_per_day,
       minute => load.at(F64(@from.plus(minute).minute_of_day())),
     ),
+    rebound_name: entry.rebound,
     rebound,
     schedule: Schedule.of(outages),
   }

@@ -108,6 +108,7 @@ fn with_shops(second_outage_cuts: Str) -> Text {
 test "each feeder has the rebound that it names" {
   study = parse(with_shops(`["Flats"]`))
   expect study.feeders.map(feeder => feeder.rebound.decay_minutes) == [20.0, 20.0, 8.0]
+  expect study.feeders.map(feeder => feeder.rebound_name) == ["homes", "homes", "tills"]
 }
 
 test "an outage cuts every feeder that it lists, and no other" {
