@@ -19,7 +19,7 @@ None. The six that were open are settled, and are at the end of this page.
    study, or leaves a feeder off, I'm told.
 8. A feeder on a timer is off for exactly its scheduled minutes. A timer's closing isn't one of my
    reconnections, so rules 1 to 3 neither hold it back nor rank it.
-9. A study with no timers gives the report that it gave before there were timers.
+9. If a surge in my timetable goes by more whole minutes than its rebound's last point, I'm told.
 
 ## Other rules
 - "Under the limit" is strict, and includes the moment of reconnection. Temperatures are checked at
@@ -46,7 +46,9 @@ None. The six that were open are settled, and are at the end of this page.
   outage starts has been off since the first.
 - An outage has to start within the study, and end before the study does.
 - The surge goes by the whole time off, so waiting makes it larger. It grows from nothing to the first
-  point of `growth`, and doesn't grow past the last.
+  point of `growth`.
+- For the note that a surge may be too low, an outage that's short of a whole minute by less than a
+  billionth of one counts as that minute, since that's only the arithmetic's rounding.
 - If a feeder is cut again before its surge has decayed, the share of the surge that's left carries
   that share of the earlier outage into the next surge.
 - At the start, the transformer has settled at the normal load and the air of that minute.

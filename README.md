@@ -80,6 +80,16 @@ It's JSON, so start from [the example](examples/winter-evening.json). Times are 
 
 Air, loads and rebounds follow straight lines between the values that are given.
 
+A surge stops growing at the last point of `growth`, so after a longer outage the real load and heat
+may be higher than the report's. The report then ends with a note, as the example's does:
+
+    The surge may be too low: rebound "homes" ends at 270 minutes, but is used for 276.
+
+The last figure is the longest outage that any closing with that rebound goes by in this timetable,
+timers included. That's the time off plus what's carried over from an earlier outage, rounded down
+to whole minutes. Each such rebound gets a line, in the order that `feeders` first names them, and
+the exit code is left alone. Add a point that reaches that far, and run the study again.
+
 `overloads` is a list in any order, such as
 `[{"kva": 15000, "minutes": 30}, {"kva": 18000, "minutes": 0}]`. Each lets the load be at or over
 `kva` for at most `minutes` in a row, so 0 means never. Every further minute of that run breaks it,
@@ -161,7 +171,6 @@ These are only tested:
 - Rounding each figure and printing it in its place, and the order of the rows.
 - That heat, overload and each feeder left off get a warning of their own, the wording of the
   warnings, and when the notes are given.
-- That a study with no timers gives the same report as before there were any.
 - That a study's time grows in step with its length.
 - That both restorations agree with a separate, plain model, on generated studies with many
   transformers, papers, rebounds, overload limits, gaps and timers. The printed timetable, totals,

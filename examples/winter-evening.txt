@@ -36,3 +36,5 @@ Minutes past an overload limit                 0                29
 
 This timetable stays under the limit (winding 120 °C, oil 105 °C).
 This timetable keeps to its overload limits.
+The surge may be too low: rebound "homes" ends at 270 minutes, but is used for 276.
+The surge may be too low: rebound "business" ends at 120 minutes, but is used for 162.

@@ -157,6 +157,7 @@ test "with neither setting, a wait is for heat" with scenarios {
     Minutes past an overload limit                 0                 0
 
     This timetable stays under the limit (winding 72 °C).
+    The surge may be too low: rebound "homes" ends at 60 minutes, but is used for 138.
 
     """
   check_report(input, 0, report)
@@ -216,6 +217,7 @@ test "a gap spaces the reconnections, but not the cuts" with scenarios {
 
     This timetable stays under the limit (winding 140 °C).
     A look-ahead counted on a later cut. If a cut is late or canceled, plan again.
+    The surge may be too low: rebound "homes" ends at 60 minutes, but is used for 130.
 
     """
   check_report(input, 0, report)
@@ -255,6 +257,7 @@ test "a load that's exactly at a limit of no minutes breaks it" with scenarios {
 
     This timetable stays under the limit (winding 140 °C).
     This timetable keeps to its overload limits.
+    The surge may be too low: rebound "homes" ends at 60 minutes, but is used for 131.
 
     """
   check_report(input, 0, report)
@@ -294,6 +297,7 @@ test "a run that began earlier holds a feeder back" with scenarios {
 
     This timetable stays under the limit (winding 140 °C).
     This timetable keeps to its overload limits.
+    The surge may be too low: rebound "homes" ends at 60 minutes, but is used for 132.
 
     """
   check_report(input, 0, report)
@@ -340,6 +344,7 @@ test "one feeder waits for load, for heat and for switching" with scenarios {
 
     This timetable stays under the limit (winding 104 °C).
     This timetable keeps to its overload limits.
+    The surge may be too low: rebound "homes" ends at 60 minutes, but is used for 153.
 
     """
   check_report(input, 0, report)
@@ -459,6 +464,7 @@ test "a timer goes ahead of an essential feeder, which waits for heat" with scen
     Minutes past an overload limit                 0                 0
 
     This timetable stays under the limit (winding 72 °C).
+    The surge may be too low: rebound "homes" ends at 60 minutes, but is used for 137.
 
     """
   check_report(input, 0, report)
@@ -526,6 +532,7 @@ test "timers close after the cuts and before the reconnections, and outside the 
 
     This timetable stays under the limit (winding 140 °C).
     A look-ahead counted on a later cut. If a cut is late or canceled, plan again.
+    The surge may be too low: rebound "homes" ends at 60 minutes, but is used for 125.
 
     """
   check_report(input, 0, report)
@@ -566,6 +573,7 @@ test "timers that break the limits are warned of" with scenarios {
     WARNING: this timetable first reaches the limit (winding 72 °C) at 2027-07-14 19:15.
     That's outside every look-ahead, and comes from feeders that are already on.
     WARNING: this timetable first breaks an overload limit (1300 kVA, 5 min) at 2027-07-14 19:05.
+    The surge may be too low: rebound "homes" ends at 60 minutes, but is used for 120.
 
     """
   check_report(input, 1, report)
@@ -609,6 +617,7 @@ test "a timer's outages that touch or overlap are one, and its surge carries ove
     Minutes past an overload limit                 0                 0
 
     This timetable stays under the limit (winding 140 °C).
+    The surge may be too low: rebound "homes" ends at 60 minutes, but is used for 100.
 
     """
   check_report(input, 0, report)

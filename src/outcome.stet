@@ -3,6 +3,7 @@ part proofs/outcome
 
 import ./delay { Delay }
 import ./overload { Overload, are_runs, breaks, breaks_any, count_minute, reaches }
+import ./overrun { Overrun, overruns }
 import ./study { Study }
 import ./substation { Substation, heat_at }
 import ./thermal { Heat }
@@ -34,6 +35,7 @@ pub data Outcome {
   interruptions: List<Interruption>,  // in the order of the reconnections, then any still off
   delays: List<Delay>,                // for each feeder
   ends_too_soon: Bool,                // to show all that its reconnections do
+  overruns: List<Overrun>,
 }
 
 // A temperature or the aging was too large to hold, which no real transformer comes near.
@@ -137,6 +139,7 @@ pub fn Outcome.of(station: Substation) -> Outcome {
     interruptions: interruptions(station),
     delays: station.delays,
     ends_too_soon: station.is_recovering(),
+    overruns: overruns(station),
   }
 }
 

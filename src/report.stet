@@ -154,6 +154,12 @@ fn verdict(study: Study, staged: Outcome, at_once: Outcome) -> Text {
     text.add("The study ends too soon, so the peaks and aging may miss some surge.\n")
   }
 
+  for it in staged.overruns {
+    name = printf.replace_control_chars(it.rebound_name)
+    text.add("The surge may be too low: rebound \"{name}\" ends at {it.ends_at} minutes, ")
+    text.add("but is used for {it.used_for}.\n")
+  }
+
   text
 }
 

@@ -1,4 +1,5 @@
 import ./overload { Overload }
+import ./rebound { Growth, Rebound }
 import ./restoration
 import ./samples { feeder, study_of, timed }
 import ./study { Feeder }
@@ -49,7 +50,10 @@ test "in one minute, a cut is listed before the reconnection that counts on it" 
   report = report_for([feeder("A", 10.0, [(0, 60)]), feeder("B", 10.0, [(60, 300)])])
   expect report.lines()[2..6].map(line => line.words().list()[1..4].join(" "))
     == ["00:00 off A", "01:00 off B", "01:00 on A", "05:00 on B"]
-  expect report.ends_with("If a cut is late or canceled, plan again.\n")
+  expect report.ends_with(
+    "If a cut is late or canceled, plan again.\n"
+      + "The surge may be too low: rebound \"homes\" ends at 180 minutes, but is used for 240.\n"
+  )
 }
 
 test "a feeder that's left off gets a warning, with its name made safe to print" {
@@ -172,4 +176,47 @@ test "a timer doesn't change when a study ends too soon" {
   end = each(480, 481)
   report = report_for([timed(feeder("A", 100.0, [(400, end)]))])
   expect report.contains("The study ends too soon") == (end == 481)
+}
+
+// The notes on rebounds, without their first words.
+fn overrun_notes(feeders: [Feeder]) -> List<Text> {
+  report_for(feeders).lines().filter_map(line => {
+    "{try line.strip_prefix("The surge may be too low: rebound ")}"
+  })
+}
+
+// Gives the feeder a rebound with one point.
+fn ending_after(outage_minutes: F64, rebound_name: Str, ordinary: Feeder) -> Feeder {
+  growth: List<Growth> = [Growth { outage_minutes, peak_factor: 2.0, hold_minutes: 45.0 }]
+  Feeder { ..ordinary, rebound_name, rebound: Rebound { growth, decay_minutes: 10.0 } }
+}
+
+test "a rebound's last point is compared with whole minutes, and needn't be whole itself" {
+  // About 0.6 minutes are carried over into the second outage.
+  cut_twice = feeder("A", 10.0, [(0, 10), (43, 133)])
+  expect overrun_notes([ending_after(each(90.0, 90.25), "r", cut_twice)]) == []
+  expect overrun_notes([ending_after(89.5, "r", cut_twice)])
+    == [`"r" ends at 89.5 minutes, but is used for 90.`]
+}
+
+// The first surge holds for 45 * 52 / 90 = 26 minutes, which the arithmetic makes a hair less.
+test "an outage that's carried over whole on paper counts whole" {
+  expect overrun_notes([ending_after(90.0, "r", feeder("A", 10.0, [(0, 52), (78, 117)]))])
+    == [`"r" ends at 90 minutes, but is used for 91.`]
+}
+
+test "a feeder that's never cut still gives its rebound's note its place" {
+  expect overrun_notes([
+    ending_after(5.0, "z", feeder("A", 10.0, [])),
+    ending_after(5.0, "a\nb", feeder("B", 10.0, [(0, 20)])),
+    ending_after(5.0, "z", feeder("C", 10.0, [(0, 40), (400, 410)])),
+  ])
+    == [
+      `"z" ends at 5 minutes, but is used for 40.`,
+      `"a�b" ends at 5 minutes, but is used for 20.`,
+    ]
+}
+
+test "a feeder that's never closed has no surge to note, though all at once closes it" {
+  expect overrun_notes([feeder("A", 3000.0, [(0, 200)])]) == []
 }

@@ -25,6 +25,7 @@ pub type Substation {
   supplies: List<Supply>,  // each feeder's last in `reconnections`
   // First all of the timers' closings, even those to come, and then the operator's so far.
   pub readonly reconnections: List<Reconnection>,
+  pub readonly surges: List<Surge>,  // the one that follows each of `reconnections`
   pub readonly delays: List<Delay>,  // each feeder's so far
 }
   claim @now <= @study.minutes and @kva.size == @study.air.size
@@ -151,6 +152,7 @@ pub fn Substation.new(study: Study) -> Substation {
     runs: List.filled(study.overloads.size, 0),
     supplies,
     reconnections: [],
+    surges: [],
     delays: List.filled(study.feeders.size, Delay {}),
   }
 }
@@ -399,6 +401,7 @@ fn Substation.close(edit self, feeder: Size, on_at: Size, by_timer: Bool) {
   }
 
   @reconnections.push(Reconnection { feeder, off_at: @off_at(feeder), on_at, by_timer })
+  @surges.push(supply.surge)
   add_demand(edit @kva, @study.feeders[feeder], supply)
   @supplies[feeder] = supply
 }
