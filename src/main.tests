@@ -794,3 +794,71 @@ test "the notes on rebounds come last, in the order that the feeders name them" 
     """
   check_report(input, 0, report)
 }
+
+// The example's transformer at its rated load, with no outage and the air always the same.
+fn steady(air: Str, limit: Str) -> Text {
+  readings = ["14 12:00", "15 08:00"].map(at => "\{\"at\": \"2027-07-{at}\", \"celsius\": {air}}")
+  one_feeder = `{"name": "A", "rebound": "homes", "load_kva": [10000]}`
+  with_list(with_list(with_list(example, "air", readings), "outages", []), "feeders", [one_feeder])
+    .replace(`"winding_celsius": 120, "oil_celsius": 105,`, limit)
+    .replace(`"overloads": [{"kva": 15000, "minutes": 30}, {"kva": 18000, "minutes": 0}]`, "")
+}
+
+test "a winding that's exactly at its limit is warned of" with scenarios {
+  input = steady("42", `"winding_celsius": 120`).replace(`"k21": 2`, `"k21": 1.45`)
+  report = """
+    Switching timetable
+    No outage is scheduled.
+
+    Extra outage
+    Feeder  Essential  Extra minutes  For load  For heat  For switching
+    A       no                     0         0         0              0
+
+    Heat and aging
+                                      This timetable       All at once
+    Peak winding °C                            120.0             120.0
+      reached at                    2027-07-14 12:00  2027-07-14 12:00
+    Peak oil °C                                 94.0              94.0
+      reached at                    2027-07-14 12:00  2027-07-14 12:00
+    Minutes at or over the limit                 960               960
+    Insulation life used, hours               203.19            203.19
+    Peak load kVA                              10000             10000
+      reached at                    2027-07-14 12:00  2027-07-14 12:00
+    Minutes past an overload limit                 0                 0
+
+    WARNING: this timetable first reaches the limit (winding 120 °C) at 2027-07-14 12:00.
+    That's outside every look-ahead, and comes from feeders that are already on.
+
+    """
+  check_report(input, 1, report)
+}
+
+test "oil that's exactly at its limit is warned of" with scenarios {
+  input = steady("20.4", `"winding_celsius": 120, "oil_celsius": 72.7`)
+    .replace(`"oil_rise": 52`, `"oil_rise": 52.3`)
+  report = """
+    Switching timetable
+    No outage is scheduled.
+
+    Extra outage
+    Feeder  Essential  Extra minutes  For load  For heat  For switching
+    A       no                     0         0         0              0
+
+    Heat and aging
+                                      This timetable       All at once
+    Peak winding °C                             98.7              98.7
+      reached at                    2027-07-14 12:00  2027-07-14 12:00
+    Peak oil °C                                 72.7              72.7
+      reached at                    2027-07-14 12:00  2027-07-14 12:00
+    Minutes at or over the limit                 960               960
+    Insulation life used, hours                17.35             17.35
+    Peak load kVA                              10000             10000
+      reached at                    2027-07-14 12:00  2027-07-14 12:00
+    Minutes past an overload limit                 0                 0
+
+    WARNING: this timetable first reaches the limit (winding 120 °C, oil 72.7 °C) at 2027-07-14 12:00.
+    That's outside every look-ahead, and comes from feeders that are already on.
+
+    """
+  check_report(input, 1, report)
+}
