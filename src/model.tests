@@ -193,7 +193,7 @@ fn Model.new(study: Study) -> Model {
 fn Model.winding(self) -> F64 { @oil + @fast - @slow }
 
 fn Model.is_cool(self, study: Study) -> Bool {
-  @winding() < study.limit.winding and @oil < (study.limit.oil else F64.infinity())
+  @winding() + 1e-9 <= study.limit.winding and @oil + 1e-9 <= (study.limit.oil else F64.infinity())
 }
 
 fn Model.log(edit self, action: Str, feeder: Int, minutes: [Int]) {

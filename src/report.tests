@@ -3,6 +3,7 @@ import ./rebound { Growth, Rebound }
 import ./restoration
 import ./samples { feeder, study_of, timed }
 import ./study { Feeder }
+import ./thermal { Limit, Transformer }
 
 fn report_for(feeders: [Feeder]) -> Text { report_of(study_of(feeders)) }
 
@@ -219,4 +220,46 @@ test "a feeder that's never cut still gives its rebound's note its place" {
 
 test "a feeder that's never closed has no surge to note, though all at once closes it" {
   expect overrun_notes([feeder("A", 3000.0, [(0, 200)])]) == []
+}
+
+type AirTenths = Int where -1000 <= it <= 1000
+type RiseTenths = Int where 1 <= it <= 1000
+type K21Hundredths = Int where 100 <= it <= 400
+
+// At the rated load, each temperature is the air's plus the rises. Here they're added as whole
+// tenths, which is exact. B draws nothing, so it's only held back if a limit is reached already.
+test "a temperature is judged and shown as it is on paper" (
+  air: AirTenths,
+  oil_rise: RiseTenths,
+  winding_rise: RiseTenths,
+  k21: K21Hundredths,
+) {
+  oil = F64(air + oil_rise) / 10.0
+  winding = F64(air + oil_rise + winding_rise) / 10.0
+  transformer = Transformer {
+    ..samples.transformer,
+    oil_rise: F64(oil_rise) / 10.0,
+    winding_rise: F64(winding_rise) / 10.0,
+    k21: F64(k21) / 100.0,
+  }
+
+  steady = Study {
+    ..study_of([feeder("A", 1000.0, []), feeder("B", 0.0, [(0, 1)])]),
+    minutes: 3,
+    look_ahead: 1,
+    transformer,
+    air: List.filled(4, F64(air) / 10.0),
+  }
+
+  for (limit, is_reached) in [
+    (Limit { winding }, true),
+    (Limit { winding: winding + 1.0, oil }, true),
+    (Limit { winding: winding + 2e-9, oil: oil + 2e-9 }, false),
+  ] {
+    report = report_of(Study { ..steady, limit })
+    expect report.contains("first reaches the limit") == is_reached
+    expect report.contains("B is still off") == is_reached
+    expect report.lines()[2].words().list()[5..].join(" ")
+      == "{oil.to_fixed(1)} {winding.to_fixed(1)}"
+  }
 }
