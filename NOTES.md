@@ -20,10 +20,13 @@ None. The six that were open are settled, and are at the end of this page.
 8. A feeder on a timer is off for exactly its scheduled minutes. A timer's closing isn't one of my
    reconnections, so rules 1 to 3 neither hold it back nor rank it.
 9. If a surge in my timetable goes by more whole minutes than its rebound's last point, I'm told.
+10. A temperature at or over its limit never counts as under it.
 
 ## Other rules
 - "Under the limit" is strict, and includes the moment of reconnection. Temperatures are checked at
   whole minutes, and are printed rounded down to a tenth of a degree.
+- A temperature that's short of a figure by less than a billionth of a kelvin counts as that figure.
+  That goes for both limits, in look-aheads too, and for rounding down to a tenth.
 - If two feeders are equal in priority, the one that's listed first goes first.
 - Feeders' names have to differ by more than spacing, invisible characters or how an accent was
   typed. Capitals count as different, and so do letters from other alphabets that look the same.

@@ -4,6 +4,7 @@ import unicode
 import ./outcome { Interruption, Outcome, Peak }
 import ./overload { reaches }
 import ./study { Study }
+import ./thermal { is_under }
 
 pub fn render(study: Study, staged: Outcome, at_once: Outcome) -> Text {
   claim if not staged.is_sound() { result.contains("WARNING") }
@@ -172,7 +173,11 @@ fn looked_ahead_to_a_cut(study: Study, staged: Outcome) -> Bool {
 }
 
 // This rounds down, so that a temperature that's just under the limit isn't shown as the limit.
-fn degrees(celsius: F64) -> Text { ((celsius * 10.0).floor() / 10.0).to_fixed(1) }
+fn degrees(celsius: F64) -> Text {
+  tenths = (celsius * 10.0).floor()
+  next = (tenths + 1.0) / 10.0
+  (if is_under(celsius, next) { tenths / 10.0 } else { next }).to_fixed(1)
+}
 
 // This rounds down too, unless the load only misses the next whole kVA by the arithmetic's
 // rounding.

@@ -137,6 +137,13 @@ test "a temperature is rounded down" {
     == ["119.9", "120.0", "0.0", "-0.1"]
 }
 
+test "a temperature is shown as a figure just if it's short of it by less than a billionth" {
+  expect [120.0, 72.7, 0.0, -5.3].map(figure => degrees(figure - 0.9e-9))
+    == ["120.0", "72.7", "0.0", "-5.3"]
+  expect [120.0, 72.7, 0.0, -5.3].map(figure => degrees(figure - 1.1e-9))
+    == ["119.9", "72.6", "-0.1", "-5.4"]
+}
+
 test "a load is rounded down, unless it's whole on paper" {
   expect [919.99, 400.0 * 2.3, 920.0, 0.0, 0.9, 1e15].map(kva => whole_kva(kva))
     == ["919", "920", "920", "0", "0", "1000000000000000"]

@@ -69,13 +69,22 @@ pub fn Paper.aging_rate(self, winding: F64) -> F64 {
   }
 }
 
+// Rounding can make 20.4 + 52.3 a hair under 72.7, so a temperature that's short of a figure by
+// less than a billionth of a kelvin counts as that figure. One that has overflowed isn't under it.
+pub fn is_under(celsius: F64, figure: F64) -> Bool { figure - celsius >= 1e-9 }
+
 pub data Limit { winding: F64, oil: F64? = none }
 
-// A temperature that's exactly at the limit isn't under it, and nor is one that has overflowed.
 pub fn Limit.allows(self, heat: Heat) -> Bool {
   claim result
-    == (heat.winding() < @winding and if @oil is some(oil) { heat.oil < oil } else { true })
+    == (is_under(heat.winding(), @winding)
+      and if @oil is some(oil) { is_under(heat.oil, oil) } else { true })
 
-  if @oil is some(oil) and not (heat.oil < oil) { return false }
-  heat.winding() < @winding
+  // A temperature that's at or over its limit never counts as under it.
+  claim if result {
+    heat.winding() < @winding and if @oil is some(oil) { heat.oil < oil }
+  }
+
+  if @oil is some(oil) and not is_under(heat.oil, oil) { return false }
+  is_under(heat.winding(), @winding)
 }

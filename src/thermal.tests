@@ -94,3 +94,10 @@ test "a limit allows only what's under it" {
   expect not Limit { winding: 120.1, oil: 90.0 }.allows(heat)
   expect not Limit { winding: 120.0 }.allows(transformer.settled(1e300, 20.0))
 }
+
+test "a temperature that's short of a limit by less than a billionth has reached it" {
+  heat = Heat { oil: 90.0, winding_heating: 40.0, flow_cooling: 10.0 }
+  (short_by, is_allowed) = each((0.9e-9, false), (1.1e-9, true))
+  expect Limit { winding: 120.0 + short_by }.allows(heat) == is_allowed
+  expect Limit { winding: 130.0, oil: 90.0 + short_by }.allows(heat) == is_allowed
+}
