@@ -421,7 +421,7 @@ test "a gap that isn't whole is refused" with scenarios {
 fn with_timers(listed: Str, names: [Str], value: Str = "true") -> Text {
   var text: Text = listed
   for name in names {
-    text = text.replace("\"{name}\"", "\"{name}\", \"timer\": {value}")
+    text = text.replace("\"name\": \"{name}\"", "\"name\": \"{name}\", \"timer\": {value}")
   }
 
   text
@@ -571,8 +571,9 @@ test "timers that break the limits are warned of" with scenarios {
     Minutes past an overload limit                 7                 7
 
     WARNING: this timetable first reaches the limit (winding 72 °C) at 2027-07-14 19:15.
-    That's outside every look-ahead, and comes from feeders that are already on.
+    That follows a timer's closing at 2027-07-14 19:00.
     WARNING: this timetable first breaks an overload limit (1300 kVA, 5 min) at 2027-07-14 19:05.
+    That follows a timer's closing at 2027-07-14 19:00.
     The surge may be too low: rebound "homes" ends at 60 minutes, but is used for 120.
 
     """
@@ -858,6 +859,100 @@ test "oil that's exactly at its limit is warned of" with scenarios {
 
     WARNING: this timetable first reaches the limit (winding 120 °C, oil 72.7 °C) at 2027-07-14 12:00.
     That's outside every look-ahead, and comes from feeders that are already on.
+
+    """
+  check_report(input, 1, report)
+}
+
+test "an overload names the timers that closed in its own minute" with scenarios {
+  input = with_timers(
+    with_list(example, "outages", [
+      `{"from": "2027-07-14 16:00", "until": "2027-07-14 18:30"`,
+      `"feeders": ["Extension 4", "Hillside", "Station Road", "Market"]}`,
+      `{"from": "2027-07-14 14:00", "until": "2027-07-14 15:00", "feeders": ["Hospital"]}`,
+      `{"from": "2027-07-14 18:00", "until": "2027-07-14 22:00", "feeders": ["Hospital"]}`,
+    ]),
+    ["Extension 4", "Hillside", "Station Road", "Market"],
+  ).replace(`"minutes": 30}, {"kva": 18000, `, "")
+  report = """
+    Switching timetable
+    Time              Switch  Feeder        Load kVA  Oil °C  Winding °C  Minutes off  Extra minutes
+    2027-07-14 14:00  off     Hospital          6266    51.4        68.4
+    2027-07-14 16:00  off     Extension 4        700    50.8        68.2
+    2027-07-14 16:00  off     Hillside           700    50.8        68.2
+    2027-07-14 16:00  off     Station Road       700    50.8        68.2
+    2027-07-14 16:00  off     Market             700    50.8        68.2
+    2027-07-14 18:30  timer   Extension 4      17058    32.5        29.8          150              0
+    2027-07-14 18:30  timer   Hillside         17058    32.5        29.8          150              0
+    2027-07-14 18:30  timer   Station Road     17058    32.5        29.8          150              0
+    2027-07-14 18:30  timer   Market           17058    32.5        29.8          150              0
+    2027-07-14 22:00  on      Hospital          7102    48.1        58.9          480            180
+
+    Extra outage
+    Feeder        Essential  Extra minutes  For load  For heat  For switching
+    Extension 4   no                     0         0         0              0
+    Hillside      no                     0         0         0              0
+    Station Road  no                     0         0         0              0
+    Market        no                     0         0         0              0
+    Hospital      yes                  180       180         0              0
+    Water pumps   yes                    0         0         0              0
+
+    Heat and aging
+                                      This timetable       All at once
+    Peak winding °C                            116.1             116.3
+      reached at                    2027-07-14 19:07  2027-07-14 19:07
+    Peak oil °C                                 60.6              61.2
+      reached at                    2027-07-14 19:39  2027-07-14 19:38
+    Minutes at or over the limit                   0                 0
+    Insulation life used, hours                 4.51              4.59
+    Peak load kVA                              17058             17058
+      reached at                    2027-07-14 18:30  2027-07-14 18:30
+    Minutes past an overload limit                28                28
+
+    This timetable stays under the limit (winding 120 °C, oil 105 °C).
+    WARNING: this timetable first breaks an overload limit (15000 kVA, 0 min) at 2027-07-14 18:30.
+    That follows a timer's closing at 2027-07-14 18:30.
+    The surge may be too low: rebound "business" ends at 120 minutes, but is used for 480.
+
+    """
+  check_report(input, 1, report)
+}
+
+test "a warning names no timer if a reconnection came after it" with scenarios {
+  input = evening([
+    `"look_ahead_minutes": 1`,
+    `"limit": {"winding_celsius": 72, "overloads": [{"kva": 1300, "minutes": 5}]}`,
+    with_timers(feeders([("Flats", "400"), ("Clinic", "300")]), ["Flats"]),
+    outages([("17:00", "18:00", `"Flats"`), ("17:00", "18:01", `"Clinic"`)]),
+  ]).replace(`"outage_minutes": 60`, `"outage_minutes": 61`)
+  report = """
+    Switching timetable
+    Time              Switch  Feeder  Load kVA  Oil °C  Winding °C  Minutes off  Extra minutes
+    2027-07-14 17:00  off     Flats          0    47.8        64.1
+    2027-07-14 17:00  off     Clinic         0    47.8        64.1
+    2027-07-14 18:00  timer   Flats        793    38.3        30.7           60              0
+    2027-07-14 18:01  on      Clinic      1393    38.4        32.5           61              0
+
+    Extra outage
+    Feeder  Essential  Extra minutes  For load  For heat  For switching
+    Flats   no                     0         0         0              0
+    Clinic  yes                    0         0         0              0
+
+    Heat and aging
+                                      This timetable       All at once
+    Peak winding °C                             77.5              77.5
+      reached at                    2027-07-14 18:25  2027-07-14 18:25
+    Peak oil °C                                 48.2              48.2
+      reached at                    2027-07-14 18:56  2027-07-14 18:56
+    Minutes at or over the limit                  33                33
+    Insulation life used, hours                 0.17              0.17
+    Peak load kVA                               1393              1393
+      reached at                    2027-07-14 18:01  2027-07-14 18:01
+    Minutes past an overload limit                 6                 6
+
+    WARNING: this timetable first reaches the limit (winding 72 °C) at 2027-07-14 18:15.
+    That's outside every look-ahead, and comes from feeders that are already on.
+    WARNING: this timetable first breaks an overload limit (1300 kVA, 5 min) at 2027-07-14 18:06.
 
     """
   check_report(input, 1, report)
