@@ -462,7 +462,10 @@ fn check_printed_verdict(lines: [Str], study: Study, runs: [Run]) {
   var expected = List<Text>()
   if runs[0].hot_times.first() is some(time) {
     expected.push("WARNING: this timetable first reaches the limit ({limit}) at {clock(time)}.")
-    expected.push("That's outside every look-ahead, and comes from feeders that are already on.")
+    expected.push(
+      model.line_on_timer(it => it.at < time)
+        else "That's outside every look-ahead, and comes from feeders that are already on."
+    )
   } else {
     expected.push("This timetable stays under the limit ({limit}).")
   }
@@ -472,6 +475,7 @@ fn check_printed_verdict(lines: [Str], study: Study, runs: [Run]) {
     expected.push(
       "WARNING: this timetable first breaks an overload limit ({named}) at {clock(minute)}."
     )
+    if model.line_on_timer(it => it.at <= minute) is some(line) { expected.push(line) }
   } else if study.overloads.size > 0 {
     expected.push("This timetable keeps to its overload limits.")
   }
@@ -493,6 +497,12 @@ fn check_printed_verdict(lines: [Str], study: Study, runs: [Run]) {
 
   expected.append(model.notes_on_rebounds(study))
   expect lines.join("\n") == expected.join("\n")
+}
+
+// A warning's second line, if the last closing in the rows before it is a timer's.
+fn Model.line_on_timer(self, is_before: fn(Switching) -> Bool) -> Text? {
+  row = try @switchings.last_where(it => it.action != "off" and is_before(it))
+  if row.action == "timer" { "That follows a timer's closing at {clock(row.at)}." } else { none }
 }
 
 fn Model.notes_on_rebounds(self, study: Study) -> List<Text> {
@@ -611,4 +621,32 @@ test "the timetable matches the model's when timers close inside tight look-ahea
 
   timers = [each(false, true), each(false, true), each(false, true), false]
   check_against_model(on_timers(drawn.study(), timers), is_staged: true)
+}
+
+// Generated studies seldom have closings in the very minutes around a warning. Here F0's load
+// brings both warnings at 70, and the others draw nothing. F3 is reconnected if it's due before 69.
+test "the warnings match the model's when closings come around their time" {
+  timer_at = each(68..=71)
+  due_at = each(60, 68, 69, 70)
+  rising = Feeder {
+    ..samples.feeder("F0", 0.0, []),
+    daily_kva: List.filled_by(1440, minute => if minute < 69 { 100.0 } else { 9000.0 }),
+  }
+
+  study = Study {
+    ..samples.study_of([
+      rising,
+      samples.timed(samples.feeder("F1", 0.0, [(0, timer_at)])),
+      samples.timed(samples.feeder("F2", 0.0, [(0, 62)])),
+      samples.feeder("F3", 0.0, [(0, due_at)]),
+    ]),
+    minutes: 72,
+    look_ahead: 1,
+    overloads: [Overload { kva: 5000.0, minutes: 1 }],
+    air: List.filled_by(73, minute => air_at(minute)),
+  }
+
+  staged = Outcome.of(restoration.staged(study))
+  expect staged.overheated_at[0] == 70 and staged.breaches[0].minute == 70
+  check_against_model(study, is_staged: true)
 }
