@@ -21,6 +21,7 @@ None. The six that were open are settled, and are at the end of this page.
    reconnections, so rules 1 to 3 neither hold it back nor rank it.
 9. If a surge in my timetable goes by more whole minutes than its rebound's last point, I'm told.
 10. A temperature at or over its limit never counts as under it.
+11. A warning names a timer's closing only if that's the last closing before it.
 
 ## Other rules
 - "Under the limit" is strict, and includes the moment of reconnection. Temperatures are checked at

@@ -106,6 +106,11 @@ that their feeders are listed, and then the reconnections. Every look-ahead incl
 will close within it, so a feeder, even an essential one, may wait for a timer that isn't due yet.
 If the timers break a limit by themselves, the report warns of it.
 
+If the last `on` or `timer` row before a warning of heat or of overload is a timer's, the warning's
+second line is as below. A row at the warning's own time counts for overload, but not for heat.
+
+    That follows a timer's closing at 2027-07-14 18:30.
+
 | In `transformer` | Meaning |
 |-|-|
 | `rated_kva` | The rated load. |

@@ -318,6 +318,13 @@ pub fn Outcome.still_off(self) -> List<Interruption> {
   @interruptions.filter(it => it.on_at is none)
 }
 
+// If the last closing before `end` is a timer's, returns its time. Within a minute, the timers
+// close before the operator's reconnections.
+pub fn Outcome.last_closing_if_timer(self, end: Int) -> Size? {
+  last = try @interruptions.filter_map(it => it.on_at).filter(on_at => on_at < end).max()
+  if @interruptions.any(it => it.on_at == some(last) and not it.by_timer) { none } else { last }
+}
+
 // True if the transformer keeps to all of its limits, and every feeder is back by the end.
 pub fn Outcome.is_sound(self) -> Bool {
   @overheated_at.is_empty() and @breaches.is_empty() and @still_off().is_empty()

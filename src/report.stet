@@ -127,8 +127,11 @@ fn verdict(study: Study, staged: Outcome, at_once: Outcome) -> Text {
   if study.limit.oil is some(oil) { limit.add(", oil {oil} °C") }
 
   var text = if staged.overheated_at.first() is some(minute) {
+    // A closing at this very time hasn't added any heat yet.
+    cause = line_on_timer(study, staged, end: minute)
+      else "That's outside every look-ahead, and comes from feeders that are already on.\n"
     "WARNING: this timetable first reaches the limit ({limit}) at {study.start.plus(minute)}.\n"
-      + "That's outside every look-ahead, and comes from feeders that are already on.\n"
+      + cause
   } else {
     "This timetable stays under the limit ({limit}).\n"
   }
@@ -137,6 +140,7 @@ fn verdict(study: Study, staged: Outcome, at_once: Outcome) -> Text {
     broken = study.overloads[breach.limit]
     text.add("WARNING: this timetable first breaks an overload limit ")
     text.add("({broken.kva} kVA, {broken.minutes} min) at {study.start.plus(breach.minute)}.\n")
+    if line_on_timer(study, staged, end: breach.minute + 1) is some(line) { text.add(line) }
   } else if not study.overloads.is_empty() {
     text.add("This timetable keeps to its overload limits.\n")
   }
@@ -162,6 +166,12 @@ fn verdict(study: Study, staged: Outcome, at_once: Outcome) -> Text {
   }
 
   text
+}
+
+// A warning's second line, if the last closing before `end` is a timer's.
+fn line_on_timer(study: Study, staged: Outcome, end: Int) -> Text? {
+  closed_at = try staged.last_closing_if_timer(end)
+  "That follows a timer's closing at {study.start.plus(closed_at)}.\n"
 }
 
 fn looked_ahead_to_a_cut(study: Study, staged: Outcome) -> Bool {
