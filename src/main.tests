@@ -957,3 +957,10 @@ test "a warning names no timer if a reconnection came after it" with scenarios {
     """
   check_report(input, 1, report)
 }
+
+test "a mistake in a rebound is refused by the rebound's name" with scenarios {
+  input = example.replace(`"decay_minutes": 15`, `"decay_minutes": 0`)
+  with_tool(() => {
+    expect run_command("", input) == refused(`"rebounds.business.decay_minutes": must be above 0`)
+  })
+}

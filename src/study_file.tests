@@ -205,10 +205,8 @@ test "a value that's out of range or misspelled is refused by its path" {
   expect refusal("[300]", "[-1]") == `"feeders[1].load_kva[0]": can't be negative`
   expect refusal("[300]", "[]") == `"feeders[1].load_kva": needs at least one value`
   expect refusal("31", "304") == `"air[0].celsius": must be an air temperature, from -100 to 100`
-
-  // The JSON reader gives a line number in place of a name that the file chose.
   expect refusal("180", "60")
-    == `"rebounds.*.growth, line 17": must be in order of outage_minutes, with none repeated`
+    == `"rebounds.homes.growth": must be in order of outage_minutes, with none repeated`
   expect refusal("19:00", "7pm")
     == `"outages[0].from": must be a date and time, as in 2027-01-07 18:30`
   expect refusal("1000", each("1e999", `"Infinity"`, `"NaN"`))
