@@ -131,6 +131,42 @@ test "a mistake is found however late in its list it comes" {
     .ends_with("must be in order of outage_minutes, with none repeated")
 }
 
+// Each is what's replaced in a sound rebound, its replacement, and the place that's then wrong.
+test "every kind of mistake in a rebound is refused by its place, on one line" {
+  growth = `[{"outage_minutes": 9, "peak_factor": 2, "hold_minutes": 5}]`
+  sound = `{"growth": ` + growth + `, "decay_minutes": 8}`
+  (part, replacement, place) = each<(Text, Text, Text)>(
+    (sound, "null", ""),
+    (sound, "[]", ""),
+    ("8}", `8}, "NAME": ` + sound, ""),
+    ("8", "0", ".decay_minutes"),
+    ("8", "1e999", ".decay_minutes"),
+    ("8", `"8"`, ".decay_minutes"),
+    ("8", `8, "decay_minutes": 8`, ".decay_minutes"),
+    (`, "decay_minutes": 8`, "", ".decay_minutes"),
+    ("decay_minutes", "decay", ".decay"),
+    (growth, "[]", ".growth"),
+    ("5}", `5}, {"outage_minutes": 3, "peak_factor": 2, "hold_minutes": 5}`, ".growth"),
+    ("5}", "5}, 7", ".growth[1]"),
+    ("9", "0", ".growth[0].outage_minutes"),
+    ("2", "0.5", ".growth[0].peak_factor"),
+    ("5", "-1", ".growth[0].hold_minutes"),
+    ("hold_minutes", "hold", ".growth[0].hold"),
+  )
+  (written, shown) = each(
+    ("tills", "tills"),
+    ("Corner shops", "Corner shops"),
+    ("a.b", "a.b"),
+    ("café", "café"),
+    (`caf\u00e9`, "café"),
+    (`a\nb`, `a\nb`),
+    (`a\"b`, `a\"b`),
+  )
+  entry = "\"NAME\": {sound.replace(part, replacement)}, ".replace("NAME", written)
+  message = refusal(`"rebounds": {`, `"rebounds": {` + entry)
+  expect message.starts_with("\"rebounds.{shown}{place}\": ") and not message.has('\n')
+}
+
 test "a name that differs from another only by a space at its end is taken" {
   expect refusal("Clinic", "Flats ") == `"feeders[1].name": "Flats " is already taken`
 }
