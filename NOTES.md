@@ -64,6 +64,8 @@ None. The six that were open are settled, and are at the end of this page.
   if, in the timetable or in the comparison, a look-ahead is still running or a feeder's demand is
   still more than 1% over normal. The comparison takes no notice of timers, so the note also comes
   if a timer closes less than a look-ahead before the end.
+- A mistake inside a rebound is refused with the rebound's name, of which 100 bytes at most are
+  shown. A file that isn't JSON at all is refused by its line and column, wherever the slip is.
 - Every day has 1,440 minutes, since South Africa has no clock changes.
 
 ### Settled by the owner

@@ -48,7 +48,7 @@ StudyFile is Json
 
 pub fn parse(source: [u8]) -> Study {
   file = json.decode_strict<StudyFile>(source, accepts_non_finite: false) catch e {
-    fail Invalid { message: "{e}" }
+    fail unreadable(e)
   }
 
   minutes = file.until.since(file.from)
@@ -72,6 +72,14 @@ pub fn parse(source: [u8]) -> Study {
 
 // Words a mistake in the way that the JSON reader does.
 fn invalid(path: Str, reason: Str) -> Invalid { Invalid { message: "\"{path}\": {reason}" } }
+
+// The JSON reader's own message has * for a rebound's name. Its path has the name as the file
+// spells it, with any escapes.
+fn unreadable(error: json.Error) -> Invalid {
+  path = json.unquote("\"{error.path}\"") else error.path
+  if not path.starts_with("rebounds.") { return Invalid { message: "{error}" } }
+  Invalid { message: "{json.quote(path)}: {error.reason}" }
+}
 
 // The readings have to cover every look-ahead, since a guess at the air could hide overheating.
 fn StudyFile.check_air(self) {
