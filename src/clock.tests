@@ -5,7 +5,7 @@ test "a time prints as it was written" {
 
 test "anything but a real date and a whole minute is refused" {
   expect LocalTime.read(each("", "18:00", "2027-01-07", "2027-02-29 18:00")) is none
-  expect LocalTime.read("2027-01-07 {each("24:00", "18:60", "8:00", "+8:00", "18:00:30")}") is none
+  expect LocalTime.read("2027-01-07 {each("24:01", "18:60", "8:00", "+8:00", "18:00:30")}") is none
 }
 
 test "minutes are counted across midnight and a leap day" {

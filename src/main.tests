@@ -964,3 +964,43 @@ test "a mistake in a rebound is refused by the rebound's name" with scenarios {
     expect run_command("", input) == refused(`"rebounds.business.decay_minutes": must be above 0`)
   })
 }
+
+test "24:00 is the next day's midnight, in an outage and in the air" with scenarios {
+  input = evening([
+    `"look_ahead_minutes": 120`,
+    `"limit": {"winding_celsius": 140}`,
+    feeders([("Flats", "400")]),
+    `"outages": [{"from": "2027-12-31 22:00", "until": "2027-12-31 24:00"}]`,
+  ])
+    .replace(`"from": "2027-07-14 16:00"`, `"from": "2027-12-31 20:00"`)
+    .replace("2027-07-14 23:00", "2028-01-01 04:00")
+    .replace("2027-07-14 16:00", "2027-12-30 24:00")
+    .replace(`2027-07-15 03:00", "celsius": 15`, `2028-01-01 24:00", "celsius": 27`)
+    .replace(`"outage_minutes": 60`, `"outage_minutes": 120`)
+  report = """
+    Switching timetable
+    Time              Switch  Feeder  Load kVA  Oil °C  Winding °C  Minutes off  Extra minutes
+    2027-12-31 22:00  off     Flats          0    38.9        46.8
+    2028-01-01 00:00  on      Flats        800    34.0        31.5          120              0
+
+    Extra outage
+    Feeder  Essential  Extra minutes  For load  For heat  For switching
+    Flats   no                     0         0         0              0
+
+    Heat and aging
+                                      This timetable       All at once
+    Peak winding °C                             54.1              54.1
+      reached at                    2028-01-01 00:24  2028-01-01 00:24
+    Peak oil °C                                 40.2              40.2
+      reached at                    2028-01-01 04:00  2028-01-01 04:00
+    Minutes at or over the limit                   0                 0
+    Insulation life used, hours                 0.02              0.02
+    Peak load kVA                                800               800
+      reached at                    2028-01-01 00:00  2028-01-01 00:00
+    Minutes past an overload limit                 0                 0
+
+    This timetable stays under the limit (winding 140 °C).
+
+    """
+  check_report(input, 0, report)
+}
