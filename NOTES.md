@@ -67,6 +67,7 @@ None. The six that were open are settled, and are at the end of this page.
 - A mistake inside a rebound is refused with the rebound's name, of which 100 bytes at most are
   shown. A file that isn't JSON at all is refused by its line and column, wherever the slip is.
 - Every day has 1,440 minutes, since South Africa has no clock changes.
+- The calendar ends with the year 9999, so `9999-12-31 24:00` is refused like any later time.
 
 ### Settled by the owner
 - An ordinary feeder may go ahead of an essential one that doesn't fit yet, and no room is kept for

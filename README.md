@@ -64,7 +64,7 @@ Life used is in hours at the paper's normal rate of aging, which is at 98 °C fo
 ## The study file
 
 It's JSON, so start from [the example](examples/winter-evening.json). Times are local, as in
-`2027-07-14 18:30`.
+`2027-07-14 18:30`. `24:00` means 00:00 of the next day, and is printed as that.
 
 | Field | Meaning |
 |-|-|

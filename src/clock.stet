@@ -24,6 +24,10 @@ pub LocalTime is FromText {
     (date_text, some(time_text)) = text.cut(' ') else return none
     (hour_text, some(minute_text)) = time_text.cut(':') else return none
     date = try time.Date.parse(date_text)
+    if time_text == "24:00" {
+      return LocalTime { minutes: (try date.plus_days(1)).day_number() * minutes_per_day }
+    }
+
     hour = try two_digits(hour_text, below: 24)
     minute = try two_digits(minute_text, below: 60)
     LocalTime { minutes: date.day_number() * minutes_per_day + hour * 60 + minute }
