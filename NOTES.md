@@ -1,7 +1,7 @@
 # Notes
 
 ## Open questions about the spec
-None. The six that were open are settled, and are at the end of this page.
+None. Those that were open are settled, and are at the end of this page.
 
 ## Rules that must always hold
 1. After I reconnect a feeder, the transformer stays under its temperature limit and breaks no
@@ -36,8 +36,7 @@ None. The six that were open are settled, and are at the end of this page.
 - A look-ahead's loads are those of the `look_ahead_minutes` minutes that begin with the
   reconnection's own. A run at or over an overload limit that began earlier counts whole.
 - A look-ahead includes every timer that closes within it, as rule 1 needs. So a feeder, even an
-  essential one, can wait for a timer that isn't due yet. If the timers alone would break a limit,
-  nothing is reconnected while its look-ahead would include that.
+  essential one, can wait for a timer that isn't due yet.
 - A timer's closing never brings the note that a look-ahead counted on a later cut. The cut of a
   feeder on a timer does, like any other, if it's within the look-ahead of one of my reconnections.
 - A minute that breaks several overload limits counts once. The warning is of the first such minute,
@@ -74,6 +73,11 @@ None. The six that were open are settled, and are at the end of this page.
   an essential feeder whose outage is about to end.
 - The look-ahead is six hours unless the engineer sets it. Overheating that's further off doesn't
   hold a feeder back, but the report warns of it if it comes before the study ends.
+- A feeder waits while its own look-ahead breaks a limit, even one that it adds nothing to, as when
+  timers break it during the feeder's next cut. Only the look-ahead with that feeder closed counts,
+  so it's reconnected if that keeps to the limits, even if the timers alone wouldn't.
+- A short look-ahead isn't refused, even if it's no longer than an overload limit's `minutes`.
+- What's carried over into the next surge isn't capped at the last point of `growth`.
 - The look-ahead counts on later scheduled cuts, and the report says when one includes a cut. So a
   feeder that's too large to stay on can get a few minutes of power just before its next cut. The
   winding may then be just under its limit and still rising, so a cut that's late can overheat it.

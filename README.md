@@ -185,4 +185,6 @@ These are checked on every run: the file's ranges as it's read, and that the tem
 aging don't overflow. A study that fails either is refused. A year of three outages a day on 20
 feeders takes about two seconds and 70 MB, and longer if feeders spend much of it waiting. With 5
 minutes between closings it takes about 40 seconds, since each minute of each wait needs a whole
-look-ahead to find its cause. Time and memory grow in step with a study's length, which has no cap.
+look-ahead to find its cause. So with a gap, the time grows with `look_ahead_minutes`, and a
+look-ahead of a day takes a minute or more. Time and memory grow in step with a study's length,
+which has no cap.
