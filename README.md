@@ -128,7 +128,8 @@ second line is as below. A row at the warning's own time counts for overload, bu
 Here a reconnection is one that the operator makes, and not a timer's closing. A waiting feeder fits
 if the transformer would keep to all of its limits for a whole look-ahead with that feeder closed.
 So a feeder can be held back by a limit that the timers, or the feeders already on, would break
-without it.
+without it. A temperature that's short of a limit by less than a billionth of a kelvin has
+reached it.
 
 These are proved for every study:
 - The transformer's load in each minute is that of the timetable. Each feeder that's on adds its
@@ -150,11 +151,15 @@ These are proved for every study:
 - Each extra minute is put down to load, heat or switching as "Running it" describes, and a feeder's
   three causes add up to exactly its extra minutes.
 - The peak temperatures are the highest of any minute, and every minute that isn't under the
-  temperature limit is found.
+  temperature limit is found. A temperature at or over its limit never counts as under it.
 - The life used is the sum of each minute's aging, for the study's paper.
 - The peak load is the highest of the study's minutes, and its time is the first that has it. The
   minutes that break an overload limit are counted exactly, and the first is found, with the first
   listed limit that it breaks. A load that's at or over a limit always counts as reaching it.
+- If a closing's surge goes by more whole minutes than its rebound's last point, the report has a
+  note on that rebound, with the longest such outage. Rounding down to those minutes is only tested.
+- The search for the last closing before a given time answers with a timer's just when that is the
+  last. Giving it each warning's time, and printing the answer, are only tested.
 - The report is made from this timetable, "All at once" and the study, and from nothing else.
 - Apart from `--help` or a wrong command line, exit code 0 means that during the study the
   temperature limit isn't reached and no overload limit is broken, and that every feeder is on in
@@ -170,12 +175,14 @@ These are only tested:
   closed forms and figures that were worked out separately. They haven't been compared with a real
   transformer.
 - That a load under an overload limit, or under the peak, only counts as reaching it when the
-  difference is the arithmetic's rounding.
+  difference is the arithmetic's rounding. Likewise, that a temperature counts as a figure just when
+  it's short of it by less than a billionth of a kelvin.
 - Reading the command line and the file, and accepting those that are valid.
 - Counting the "Minutes at or over the limit", and picking the first of them for the warning.
 - Rounding each figure and printing it in its place, and the order of the rows.
 - That heat, overload and each feeder left off get a warning of their own, the wording of the
-  warnings, and when the notes are given.
+  warnings and notes, and when the other notes are given. That no rebound gets a needless note or a
+  second one, and the order of those notes.
 - That a study's time grows in step with its length.
 - That both restorations agree with a separate, plain model, on generated studies with many
   transformers, papers, rebounds, overload limits, gaps and timers. The printed timetable, totals,

@@ -3,7 +3,7 @@ part proofs/outcome
 
 import ./delay { Delay }
 import ./overload { Overload, are_runs, breaks, breaks_any, count_minute, reaches }
-import ./overrun { Overrun, overruns }
+import ./overrun { Overrun, are_longest_overruns, overruns }
 import ./study { Study }
 import ./substation { Substation, heat_at }
 import ./thermal { Heat }
@@ -69,6 +69,7 @@ pub fn Outcome.of(station: Substation) -> Outcome {
     every it in result.interruptions { is_counted_exactly(station, it) }
   }
 
+  claim if succeeds { are_longest_overruns(result.overruns, station) }
   claim if succeeds { lists_the_timetable(station, result.interruptions) }
   claim if succeeds { covers_each_minute_off(station, result.interruptions) }
 
@@ -318,9 +319,24 @@ pub fn Outcome.still_off(self) -> List<Interruption> {
   @interruptions.filter(it => it.on_at is none)
 }
 
+// A timer closes at `at`. Before `end`, no timer closes later, and the operator closes nothing then
+// or later.
+spec fn is_last_closing_by_timer(all: [Interruption], at: Size, end: Int) -> Bool {
+  at < end and any it in all { it.by_timer and it.on_at == some(at) } and every it in all {
+    if it.on_at is some(on_at) and on_at < end {
+      if it.by_timer { on_at <= at } else { on_at < at }
+    }
+  }
+}
+
 // If the last closing before `end` is a timer's, returns its time. Within a minute, the timers
 // close before the operator's reconnections.
 pub fn Outcome.last_closing_if_timer(self, end: Int) -> Size? {
+  claim if result is some(at) { is_last_closing_by_timer(@interruptions, at, end) }
+  claim every at: Size {
+    if is_last_closing_by_timer(@interruptions, at, end) { result == some(at) }
+  }
+
   last = try @interruptions.filter_map(it => it.on_at).filter(on_at => on_at < end).max()
   if @interruptions.any(it => it.on_at == some(last) and not it.by_timer) { none } else { last }
 }

@@ -3,11 +3,13 @@ import printf
 import unicode
 import ./outcome { Interruption, Outcome, Peak }
 import ./overload { reaches }
+import ./overrun { Overrun }
 import ./study { Study }
 import ./thermal { is_under }
 
 pub fn render(study: Study, staged: Outcome, at_once: Outcome) -> Text {
   claim if not staged.is_sound() { result.contains("WARNING") }
+  claim every it in staged.overruns { result.contains(note_on(it)) }
 
   [
     "Switching timetable\n{timetable(study, staged)}",
@@ -122,6 +124,7 @@ fn comparison(study: Study, staged: Outcome, at_once: Outcome) -> Text {
 fn verdict(study: Study, staged: Outcome, at_once: Outcome) -> Text {
   claim result.starts_with("WARNING: this timetable") == not staged.overheated_at.is_empty()
   claim if not staged.is_sound() { result.contains("WARNING") }
+  claim every it in staged.overruns { result.contains(note_on(it)) }
 
   var limit = "winding {study.limit.winding} °C"
   if study.limit.oil is some(oil) { limit.add(", oil {oil} °C") }
@@ -159,13 +162,15 @@ fn verdict(study: Study, staged: Outcome, at_once: Outcome) -> Text {
     text.add("The study ends too soon, so the peaks and aging may miss some surge.\n")
   }
 
-  for it in staged.overruns {
-    name = printf.replace_control_chars(it.rebound_name)
-    text.add("The surge may be too low: rebound \"{name}\" ends at {it.ends_at} minutes, ")
-    text.add("but is used for {it.used_for}.\n")
-  }
+  for it in staged.overruns { text.add(note_on(it)) }
 
   text
+}
+
+fn note_on(it: Overrun) -> Text {
+  name = printf.replace_control_chars(it.rebound_name)
+  "The surge may be too low: rebound \"{name}\" ends at {it.ends_at} minutes, "
+    + "but is used for {it.used_for}.\n"
 }
 
 // A warning's second line, if the last closing before `end` is a timer's.

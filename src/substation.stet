@@ -8,7 +8,7 @@ import ./study { Feeder, Study }
 import ./thermal { Heat }
 import ./timetable {
   Reconnection, are_apart, closings, extra_outage, is_on, keeps_to_its_timer, kva_at,
-  last_closed_at, last_surge, lasts, uncut_kva,
+  last_closed_at, last_surge, lasts, surge_of, uncut_kva,
 }
 
 // A stretch of time in which a feeder is on. It lasts until the feeder's next scheduled cut.
@@ -60,6 +60,10 @@ pub type Substation {
         supply.surge,
         last_surge(@study.feeders[feeder].rebound, @reconnections, feeder),
       )
+  }
+  claim @surges.size == @reconnections.size
+  claim every index, surge in @surges {
+    identical(some(surge), surge_of(@study, @reconnections, index))
   }
   // The loads are those of the reconnections, and of nothing else.
   claim every minute, kva in @kva { identical(kva, kva_at(@study, @reconnections, minute)) }

@@ -76,6 +76,13 @@ pub spec fn last_surge(rebound: Rebound, timetable: [Reconnection], feeder: Size
   rebound.after(F64(last.on_at - last.off_at) + carried_over)
 }
 
+// The surge that followed the closing at this place in the timetable.
+pub spec fn surge_of(study: Study, timetable: [Reconnection], index: Int) -> Surge? {
+  closing = try timetable.get(index)
+  feeder = try study.feeders.get(closing.feeder)
+  last_surge(feeder.rebound, timetable[..index + 1], closing.feeder)
+}
+
 // The load in one minute of the feeders that haven't been cut since the start.
 pub spec fn uncut_kva(feeders: [Feeder], minute: Size) -> F64 {
   last = feeders.last() else return 0.0
