@@ -87,3 +87,11 @@ awk '
   $3 == "on" { if ($4 ~ /[02468]$/ || $1 $2 == last) wrong = 1; last = $1 $2 }
   END { exit wrong }
 ' out
+
+# All 20 feeders share one rebound, so it gets one note, for at least the longest time off.
+test "$(grep -c '^The surge may be too low: rebound "homes" ends at 120 minutes' out)" = 1
+awk '
+  $3 == "on" && $8 > longest { longest = $8 }
+  /^The surge may be too low/ { noted = $NF + 0 }
+  END { exit !(longest > 150 && noted >= longest) }
+' out
