@@ -1,5 +1,8 @@
 # Reviews
 
+The bug below has since been fixed, and the owner has answered both reviews' questions. README.md
+and NOTES.md say what holds today.
+
 ## 2027-01-07, after timers were added (06d2899)
 
 **No bug found.** Some deliberate rules could still hurt a user, and are listed below.
