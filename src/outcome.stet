@@ -7,7 +7,7 @@ import ./overrun { Overrun, are_longest_overruns, overruns }
 import ./study { Study }
 import ./substation { Substation, heat_at }
 import ./thermal { Heat }
-import ./timetable { extra_outage, is_on }
+import ./timetable { Closing, extra_outage, is_on }
 
 pub data Peak { value: F64, minute: Size }
 
@@ -20,7 +20,7 @@ pub data Interruption {
   off_at: Size,
   on_at: Size?,
   extra_minutes: Size,
-  by_timer: Bool = false,
+  by_timer: Bool,
 }
 
 pub data Outcome {
@@ -32,9 +32,9 @@ pub data Outcome {
   life_used_minutes: F64,
   overheated_at: List<Size>,          // the times at which the transformer wasn't under its limit
   breaches: List<Breach>,             // in order of time
-  interruptions: List<Interruption>,  // in the order of the reconnections, then any still off
+  interruptions: List<Interruption>,  // in the order of the closings, then any still off
   delays: List<Delay>,                // for each feeder
-  ends_too_soon: Bool,                // to show all that its reconnections do
+  ends_too_soon: Bool,                // to show all that its closings do
   overruns: List<Overrun>,
 }
 
@@ -43,7 +43,7 @@ pub data Overflow {}
 
 pub fn Outcome.of(station: Substation) -> Outcome {
   // No timer is still to close.
-  proved require every it in station.reconnections { it.on_at <= station.now }
+  proved require every it in station.closings { it.on_at <= station.now }
 
   // Only an overflow is refused.
   claim succeeds
@@ -76,7 +76,7 @@ pub fn Outcome.of(station: Substation) -> Outcome {
   claim if succeeds {
     every feeder in 0..station.study.feeders.size {
       result.extra_minutes(feeder)
-        == extra_outage(station.study, station.reconnections, feeder, station.now)
+        == extra_outage(station.study, station.closings, feeder, station.now)
     }
   } by {
     totals_are_exact(station, result.interruptions)
@@ -151,7 +151,7 @@ pub spec fn is_safe_and_restored(station: Substation) -> Bool {
   every time in 0..=study.minutes { study.limit.allows(heat_at(study, station.kva, time)) }
     and every minute in 0..study.minutes { not breaks_any(study.overloads, station.kva, minute) }
     and every feeder in 0..study.feeders.size {
-      is_on(study, station.reconnections, feeder, study.minutes - 1)
+      is_on(study, station.closings, feeder, study.minutes - 1)
     }
 }
 
@@ -248,11 +248,11 @@ spec fn is_counted_exactly(station: Substation, it: Interruption) -> Bool {
       .count(minute => not station.study.feeders[it.feeder].is_scheduled_off(minute))
 }
 
-// First come the reconnections, in their order, and then only feeders that are still off.
+// First come the closings, in their order, and then only feeders that are still off.
 spec fn lists_the_timetable(station: Substation, all: [Interruption]) -> Bool {
-  all.size >= station.reconnections.size and every i, it in all {
-    if i < station.reconnections.size {
-      made = station.reconnections[i]
+  all.size >= station.closings.size and every i, it in all {
+    if i < station.closings.size {
+      made = station.closings[i]
       it.feeder == made.feeder
         and it.off_at == made.off_at
         and it.on_at == some(made.on_at)
@@ -274,7 +274,7 @@ spec fn covers_each_minute_off(station: Substation, all: [Interruption]) -> Bool
   every feeder in 0..station.study.feeders.size {
     every minute in 0..station.now {
       all.count(it => it.covers(feeder, minute))
-        == if is_on(station.study, station.reconnections, feeder, minute) { 0 } else { 1 }
+        == if is_on(station.study, station.closings, feeder, minute) { 0 } else { 1 }
     }
   }
 }
@@ -284,31 +284,37 @@ fn interruptions(station: Substation) -> List<Interruption> {
   claim lists_the_timetable(station, result)
   claim covers_each_minute_off(station, result)
 
-  var all = station.reconnections.map(it => {
-    Interruption { ..interruption(station, it.feeder, it.off_at, it.on_at), by_timer: it.by_timer }
-  })
-
+  var all = station.closings.map(closing => ended_by(station.study, closing))
   for feeder in 0..station.study.feeders.size {
     invariant lists_the_timetable(station, all)
     invariant every other in 0..station.study.feeders.size {
       every minute in 0..station.now {
         all.count(it => it.covers(other, minute))
-          == station.reconnections.count(
-            it => it.feeder == other and it.off_at <= minute < it.on_at
-          ) + if other < feeder and station.off_at(other) <= minute { 1 } else { 0 }
+          == station.closings.count(it => it.feeder == other and it.off_at <= minute < it.on_at)
+            + if other < feeder and station.off_at(other) <= minute { 1 } else { 0 }
       }
     }
 
     off_at = station.off_at(feeder)
-    if off_at < station.now { all.push(interruption(station, feeder, off_at, none)) }
+    if off_at < station.now { all.push(unended(station, feeder, off_at)) }
   }
 
   all
 }
 
-fn interruption(station: Substation, feeder: Size, off_at: Size, on_at: Size?) -> Interruption {
-  extra_minutes = station.study.feeders[feeder].extra_minutes(off_at, on_at else station.now)
-  Interruption { feeder, off_at, on_at, extra_minutes }
+fn ended_by(study: Study, closing: Closing) -> Interruption {
+  Interruption {
+    feeder: closing.feeder,
+    off_at: closing.off_at,
+    on_at: closing.on_at,
+    extra_minutes: study.feeders[closing.feeder].extra_minutes(closing.off_at, closing.on_at),
+    by_timer: closing.by_timer,
+  }
+}
+
+fn unended(station: Substation, feeder: Size, off_at: Size) -> Interruption {
+  extra_minutes = station.study.feeders[feeder].extra_minutes(off_at, station.now)
+  Interruption { feeder, off_at, on_at: none, extra_minutes, by_timer: false }
 }
 
 pub fn Outcome.extra_minutes(self, feeder: Size) -> Int {

@@ -30,7 +30,7 @@ test "staging trades extra outage for a lower peak and less aging" {
 test "a feeder that's left off has extra outage until the end" {
   outcome = Outcome.of(restoration.staged(study_of([feeder("A", 1000.0, [(0, 120)])])))
   expect outcome.still_off()
-    == [Interruption { feeder: 0, off_at: 0, on_at: none, extra_minutes: 480 }]
+    == [Interruption { feeder: 0, off_at: 0, on_at: none, extra_minutes: 480, by_timer: false }]
   expect outcome.overheated_at.is_empty() and not outcome.is_sound()
 }
 

@@ -9,8 +9,8 @@ pub data Overrun { rebound_name: Text, ends_at: F64, used_for: F64 }
 // The closing at this place in the timetable, if its surge goes by more whole minutes than its
 // rebound's last point.
 spec fn overrun_by(station: Substation, index: Int) -> Overrun? {
-  surge = try surge_of(station.study, station.reconnections, index)
-  feeder = station.study.feeders[station.reconnections[index].feeder]
+  surge = try surge_of(station.study, station.closings, index)
+  feeder = station.study.feeders[station.closings[index].feeder]
   ends_at = feeder.rebound.growth[feeder.rebound.growth.size - 1].outage_minutes
   used_for = surge.whole_outage_minutes()
   if used_for > ends_at {
@@ -23,11 +23,11 @@ spec fn overrun_by(station: Substation, index: Int) -> Overrun? {
 // Each of these is some closing's, and no closing with its rebound has a longer one. A rebound that
 // isn't here has none at all.
 pub spec fn are_longest_overruns(all: [Overrun], station: Substation) -> Bool {
-  closings = station.reconnections.size
+  count = station.closings.size
   every it in all {
-    any index in 0..closings { identical(overrun_by(station, index), some(it)) }
+    any index in 0..count { identical(overrun_by(station, index), some(it)) }
   }
-    and every index in 0..closings {
+    and every index in 0..count {
       if overrun_by(station, index) is some(found) {
         any it in all {
           it.rebound_name == found.rebound_name and it.used_for >= found.used_for
@@ -52,19 +52,18 @@ pub fn overruns(station: Substation) -> List<Overrun> {
 
 fn longest_overrun(station: Substation, rebound_name: Str) -> Overrun? {
   claim if result is some(it) {
-    it.rebound_name == rebound_name and any index in 0..station.reconnections.size {
-      identical(overrun_by(station, index), result)
-    }
+    it.rebound_name == rebound_name
+      and any index in 0..station.closings.size { identical(overrun_by(station, index), result) }
   }
 
-  claim every index in 0..station.reconnections.size {
+  claim every index in 0..station.closings.size {
     if overrun_by(station, index) is some(found) and found.rebound_name == rebound_name {
       result is some(it) and it.used_for >= found.used_for
     }
   }
 
   var longest: Overrun? = none
-  for index, closing in station.reconnections {
+  for index, closing in station.closings {
     feeder = station.study.feeders[closing.feeder]
     if feeder.rebound_name != rebound_name { continue }
     ends_at = feeder.rebound.last_outage_minutes()

@@ -13,7 +13,7 @@ pub fn all_at_once(study: Study) -> Substation {
   }
 
   claim keeps_to_the_schedule(result)
-  claim every it in result.reconnections { not it.by_timer }
+  claim every it in result.closings { not it.by_timer }
 
   no_waits = List<Cause?>.filled(study.feeders.size, none)
   var station = Substation.new(study)
@@ -37,7 +37,7 @@ pub fn all_at_once(study: Study) -> Substation {
 spec fn keeps_to_the_schedule(station: Substation) -> Bool {
   every index, feeder in station.study.feeders {
     every minute in 0..station.now {
-      is_on(station.study, station.reconnections, index, minute) != feeder.is_scheduled_off(minute)
+      is_on(station.study, station.closings, index, minute) != feeder.is_scheduled_off(minute)
     }
   }
 }
@@ -48,24 +48,22 @@ pub fn staged(study: Study) -> Substation {
   claim identical(result.study, study) and result.now == study.minutes
 
   // These are about the loads of the finished timetable, so no later closing spoils them.
-  claim every it in result.reconnections {
+  claim every it in result.closings {
     it.by_timer or stays_under_limit(study, result.kva, it.on_at)
   }
 
-  claim every it in result.reconnections {
+  claim every it in result.closings {
     it.by_timer or keeps_to_overloads(study, result.kva, it.on_at)
   }
 
   claim before Substation.reconnect(at, feeder) { is_first_in_line(at, feeder) }
-  claim are_apart(result.reconnections, study.closing_gap)
+  claim are_apart(result.closings, study.closing_gap)
 
   // A feeder on a timer is off for exactly its scheduled minutes, and only its timer closes it. No
   // other feeder is let off the rules above.
-  claim every feeder in 0..study.feeders.size {
-    keeps_to_its_timer(study, result.reconnections, feeder)
-  }
+  claim every feeder in 0..study.feeders.size { keeps_to_its_timer(study, result.closings, feeder) }
 
-  claim every it in result.reconnections { it.by_timer == study.feeders[it.feeder].has_timer }
+  claim every it in result.closings { it.by_timer == study.feeders[it.feeder].has_timer }
   claim every index, feeder in study.feeders {
     if feeder.has_timer { result.delays[index] == Delay {} }
   }
@@ -82,11 +80,11 @@ pub fn staged(study: Study) -> Substation {
 
     while not station.is_in_gap() and next_feeder(station) is some(feeder) {
       invariant obeys_the_timers(station)
-      invariant every it in station.reconnections {
+      invariant every it in station.closings {
         it.by_timer or stays_under_limit(study, station.kva, it.on_at)
       }
 
-      invariant every it in station.reconnections {
+      invariant every it in station.closings {
         it.by_timer or keeps_to_overloads(study, station.kva, it.on_at)
       }
 
@@ -101,8 +99,8 @@ pub fn staged(study: Study) -> Substation {
 
 spec fn obeys_the_timers(station: Substation) -> Bool {
   study = station.study
-  every feeder in 0..study.feeders.size { keeps_to_its_timer(study, station.reconnections, feeder) }
-    and every it in station.reconnections { it.by_timer == study.feeders[it.feeder].has_timer }
+  every feeder in 0..study.feeders.size { keeps_to_its_timer(study, station.closings, feeder) }
+    and every it in station.closings { it.by_timer == study.feeders[it.feeder].has_timer }
 }
 
 spec fn is_ready(station: Substation, feeder: Size) -> Bool {

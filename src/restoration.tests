@@ -4,9 +4,9 @@ import ./samples { feeder, study_of, timed }
 import ./study { Feeder }
 import ./thermal { Limit }
 
-// Lists each reconnection as its feeder's name and its minute.
+// Lists each closing as its feeder's name and its minute.
 fn order(station: Substation) -> Text {
-  station.reconnections.map(it => "{station.study.feeders[it.feeder].name}@{it.on_at}").join(" ")
+  station.closings.map(it => "{station.study.feeders[it.feeder].name}@{it.on_at}").join(" ")
 }
 
 test "all at once, each feeder comes back as its outage ends" {
@@ -50,7 +50,7 @@ test "a feeder that's still waiting at its next outage has been off since the fi
   for minute in 100..150 { held.daily_kva[minute] = 9000.0 }
   study = study_of([feeder("B", 10.0, [(100, 200)]), held])
   station = staged(study)
-  expect order(station) == "A@200 B@200" and station.reconnections[0].off_at == 0
+  expect order(station) == "A@200 B@200" and station.closings[0].off_at == 0
 }
 
 test "the look-ahead counts on the next scheduled cut" {
@@ -95,7 +95,7 @@ test "neither a cut nor the study's start begins a gap, and a cut doesn't wait f
   ]
   study = Study { ..study_of(feeders), closing_gap: 30 }
   station = staged(study)
-  expect order(station) == "A@2 C@32 B@300" and station.reconnections[1].off_at == 3
+  expect order(station) == "A@2 C@32 B@300" and station.closings[1].off_at == 3
 }
 
 fn limited_to(kva: F64, minutes: Size, study: Study) -> Study {
@@ -191,5 +191,5 @@ test "all at once takes no notice of timers" {
   plain = study_of(feeders)
   with_timer = study_of([feeders[0], feeders[1], timed(feeders[2])])
   expect all_at_once(with_timer).kva == all_at_once(plain).kva
-  expect all_at_once(with_timer).reconnections == all_at_once(plain).reconnections
+  expect all_at_once(with_timer).closings == all_at_once(plain).closings
 }

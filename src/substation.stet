@@ -7,7 +7,7 @@ import ./rebound { Surge }
 import ./study { Feeder, Study }
 import ./thermal { Heat }
 import ./timetable {
-  Reconnection, are_apart, closings, extra_outage, is_on, keeps_to_its_timer, kva_at,
+  Closing, are_apart, count_lasting, extra_outage, is_on, keeps_to_its_timer, kva_at,
   last_closed_at, last_surge, lasts, surge_of, uncut_kva,
 }
 
@@ -22,10 +22,10 @@ pub type Substation {
   // another feeder is reconnected.
   pub readonly kva: List<F64>,
   runs: List<Size>,  // the minutes in a row that the load has been at or over each overload limit
-  supplies: List<Supply>,  // each feeder's last in `reconnections`
+  supplies: List<Supply>,  // each feeder's last in `closings`
   // First all of the timers' closings, even those to come, and then the operator's so far.
-  pub readonly reconnections: List<Reconnection>,
-  pub readonly surges: List<Surge>,  // the one that follows each of `reconnections`
+  pub readonly closings: List<Closing>,
+  pub readonly surges: List<Surge>,  // the one that follows each of `closings`
   pub readonly delays: List<Delay>,  // each feeder's so far
 }
   claim @now <= @study.minutes and @kva.size == @study.air.size
@@ -34,7 +34,7 @@ pub type Substation {
   claim identical(@heat, heat_at(@study, @kva, @now))
   claim are_runs(@runs, @study.overloads, @kva, @now)
   // No feeder is reconnected during one of its scheduled outages.
-  claim every it in @reconnections {
+  claim every it in @closings {
     it.feeder < @study.feeders.size
       and it.off_at <= it.on_at
       and (it.by_timer or it.on_at <= @now)
@@ -42,47 +42,42 @@ pub type Substation {
       and not @study.feeders[it.feeder].is_scheduled_off(it.on_at)
   }
   // A timer closes as soon as the schedule lets it.
-  claim every it in @reconnections {
+  claim every it in @closings {
     if it.by_timer {
       is_all_scheduled(@study.feeders[it.feeder], it.off_at, it.on_at)
     }
   }
-  claim are_apart(@reconnections, 0)
+  claim are_apart(@closings, 0)
   claim every feeder, supply in @supplies {
     every minute in 0..@kva.size {
-      is_accounted_for(@study, @reconnections, feeder, supply.off_at, minute)
+      is_accounted_for(@study, @closings, feeder, supply.off_at, minute)
     }
   }
-  // Each feeder's latest supply is the one that the reconnections give it.
+  // Each feeder's latest supply is the one that the closings give it.
   claim every feeder, supply in @supplies {
-    supply.on_at == last_closed_at(@reconnections, feeder)
-      and identical(
-        supply.surge,
-        last_surge(@study.feeders[feeder].rebound, @reconnections, feeder),
-      )
+    supply.on_at == last_closed_at(@closings, feeder)
+      and identical(supply.surge, last_surge(@study.feeders[feeder].rebound, @closings, feeder))
   }
-  claim @surges.size == @reconnections.size
-  claim every index, surge in @surges {
-    identical(some(surge), surge_of(@study, @reconnections, index))
-  }
-  // The loads are those of the reconnections, and of nothing else.
-  claim every minute, kva in @kva { identical(kva, kva_at(@study, @reconnections, minute)) }
+  claim @surges.size == @closings.size
+  claim every index, surge in @surges { identical(some(surge), surge_of(@study, @closings, index)) }
+  // The loads are those of the closings, and of nothing else.
+  claim every minute, kva in @kva { identical(kva, kva_at(@study, @closings, minute)) }
   // A feeder's causes add up to its extra minutes.
   claim every feeder, delay in @delays {
-    delay.total() == extra_outage(@study, @reconnections, feeder, @now)
+    delay.total() == extra_outage(@study, @closings, feeder, @now)
   }
 
 // Exactly one of these is so in this minute, and only once: the feeder is on, it's off until one of
-// its reconnections, or it has gone off for the last time, which is at `off_at`.
+// its closings, or it has gone off for the last time, which is at `off_at`.
 spec fn is_accounted_for(
   study: Study,
-  reconnections: [Reconnection],
+  closings: [Closing],
   feeder: Size,
   off_at: Size,
   minute: Size,
 ) -> Bool {
-  closings(study, reconnections, feeder, minute)
-      + reconnections.count(it => it.feeder == feeder and it.off_at <= minute < it.on_at)
+  count_lasting(study, closings, feeder, minute)
+      + closings.count(it => it.feeder == feeder and it.off_at <= minute < it.on_at)
     == if minute < off_at { 1 } else { 0 }
 }
 
@@ -118,7 +113,7 @@ proof fn past_is_settled(study: Study, a: [F64], b: [F64], time: Int) {
 
 // Starts with every feeder on, at its normal load.
 pub fn Substation.new(study: Study) -> Substation {
-  claim identical(result.study, study) and result.now == 0 and result.reconnections.is_empty()
+  claim identical(result.study, study) and result.now == 0 and result.closings.is_empty()
 
   var kva = List.filled(study.air.size, 0.0), supplies = List<Supply>()
   for index, feeder in study.feeders {
@@ -155,7 +150,7 @@ pub fn Substation.new(study: Study) -> Substation {
     kva,
     runs: List.filled(study.overloads.size, 0),
     supplies,
-    reconnections: [],
+    closings: [],
     surges: [],
     delays: List.filled(study.feeders.size, Delay {}),
   }
@@ -165,33 +160,27 @@ pub fn Substation.new(study: Study) -> Substation {
 // schedule alone, and a look-ahead has to see those that are still to come.
 pub fn Substation.with_timers(study: Study) -> Substation {
   claim identical(result.study, study) and result.now == 0
-  claim every it in result.reconnections { it.by_timer and study.feeders[it.feeder].has_timer }
-  claim every feeder in 0..study.feeders.size {
-    keeps_to_its_timer(study, result.reconnections, feeder)
-  }
+  claim every it in result.closings { it.by_timer and study.feeders[it.feeder].has_timer }
+  claim every feeder in 0..study.feeders.size { keeps_to_its_timer(study, result.closings, feeder) }
 
   var station = Substation.new(study)
   for index, feeder in study.feeders {
-    invariant every it in station.reconnections {
+    invariant every it in station.closings {
       it.by_timer and it.feeder < index and study.feeders[it.feeder].has_timer
     }
 
-    invariant every earlier in 0..index {
-      keeps_to_its_timer(study, station.reconnections, earlier)
-    }
+    invariant every earlier in 0..index { keeps_to_its_timer(study, station.closings, earlier) }
 
     if not feeder.has_timer { continue }
     for minute in 0..study.minutes {
-      invariant every it in station.reconnections {
+      invariant every it in station.closings {
         it.by_timer and it.feeder <= index and study.feeders[it.feeder].has_timer
       }
 
-      invariant every earlier in 0..index {
-        keeps_to_its_timer(study, station.reconnections, earlier)
-      }
+      invariant every earlier in 0..index { keeps_to_its_timer(study, station.closings, earlier) }
 
       invariant every earlier in 0..minute {
-        is_on(study, station.reconnections, index, earlier) != feeder.is_scheduled_off(earlier)
+        is_on(study, station.closings, index, earlier) != feeder.is_scheduled_off(earlier)
       }
 
       if station.is_due(index, minute) { station.close(index, minute, by_timer: true) }
@@ -230,16 +219,15 @@ fn add_demand(edit kva: [F64], feeder: Feeder, supply: Supply) {
 
 // Returns when the feeder went off, or will, with no closing yet to bring it back.
 pub fn Substation.off_at(self, feeder: Size) -> Size {
-  claim every minute in result..@kva.size { not is_on(@study, @reconnections, feeder, minute) }
-  claim result == 0 or is_on(@study, @reconnections, feeder, result - 1)
+  claim every minute in result..@kva.size { not is_on(@study, @closings, feeder, minute) }
+  claim result == 0 or is_on(@study, @closings, feeder, result - 1)
 
   off_at = @supplies[feeder].off_at
 
   // Its earlier interruptions had all ended by the minute before, so then it was on.
   prove if off_at > 0 {
-    is_accounted_for(@study, @reconnections, feeder, off_at, off_at - 1)
-      and @reconnections.count(it => it.feeder == feeder and it.off_at <= off_at - 1 < it.on_at)
-        == 0
+    is_accounted_for(@study, @closings, feeder, off_at, off_at - 1)
+      and @closings.count(it => it.feeder == feeder and it.off_at <= off_at - 1 < it.on_at) == 0
   }
 
   off_at
@@ -249,7 +237,7 @@ pub fn Substation.off_at(self, feeder: Size) -> Size {
 pub fn Substation.is_waiting(self, feeder: Size) -> Bool {
   claim if @now < @study.minutes {
     result
-      == not (is_on(@study, @reconnections, feeder, @now)
+      == not (is_on(@study, @closings, feeder, @now)
         or @study.feeders[feeder].is_scheduled_off(@now))
   }
 
@@ -259,7 +247,7 @@ pub fn Substation.is_waiting(self, feeder: Size) -> Bool {
 fn Substation.is_due(self, feeder: Size, minute: Size) -> Bool {
   claim if @now <= minute < @study.minutes {
     result
-      == not (is_on(@study, @reconnections, feeder, minute)
+      == not (is_on(@study, @closings, feeder, minute)
         or @study.feeders[feeder].is_scheduled_off(minute))
   }
 
@@ -268,12 +256,9 @@ fn Substation.is_due(self, feeder: Size, minute: Size) -> Bool {
 
 // True if the operator's last reconnection was too recent for there to be another now.
 pub fn Substation.is_in_gap(self) -> Bool {
-  claim result
-    == any it in @reconnections { not it.by_timer and @now - it.on_at < @study.closing_gap }
+  claim result == any it in @closings { not it.by_timer and @now - it.on_at < @study.closing_gap }
 
-  @reconnections.last() is some(last)
-    and not last.by_timer
-    and @now - last.on_at < @study.closing_gap
+  @closings.last() is some(last) and not last.by_timer and @now - last.on_at < @study.closing_gap
 }
 
 // Returns the supply that a feeder would have if it came back at `on_at`.
@@ -358,8 +343,9 @@ pub fn Substation.reconnect(edit self, feeder: Size) {
   proved require @now < @study.minutes, feeder < @study.feeders.size, @is_waiting(feeder)
 
   claim identical(@kva, (old self).kva_with(feeder)) and @delays == old @delays
-  claim @reconnections
-    == old @reconnections + [Reconnection { feeder, off_at: old @off_at(feeder), on_at: @now }]
+  claim @closings
+    == old @closings
+      + [Closing { feeder, off_at: old @off_at(feeder), on_at: @now, by_timer: false }]
   claim every time in 0..=@now {
     identical(heat_at(@study, @kva, time), heat_at(@study, old @kva, time))
   }
@@ -370,8 +356,8 @@ pub fn Substation.reconnect(edit self, feeder: Size) {
 
   claim every any_feeder in 0..@study.feeders.size {
     every minute in 0..@now {
-      is_on(@study, @reconnections, any_feeder, minute)
-        == is_on(@study, old @reconnections, any_feeder, minute)
+      is_on(@study, @closings, any_feeder, minute)
+        == is_on(@study, old @closings, any_feeder, minute)
     }
   }
 
@@ -385,7 +371,7 @@ fn Substation.close(edit self, feeder: Size, on_at: Size, by_timer: Bool) {
     @is_due(feeder, on_at),
     if by_timer {
       @now == 0
-        and every it in @reconnections { it.by_timer }
+        and every it in @closings { it.by_timer }
         and is_all_scheduled(@study.feeders[feeder], @off_at(feeder), on_at)
     } else {
       on_at == @now
@@ -393,8 +379,8 @@ fn Substation.close(edit self, feeder: Size, on_at: Size, by_timer: Bool) {
 
   claim every any_feeder in 0..@study.feeders.size {
     every minute in 0..@kva.size {
-      is_on(@study, @reconnections, any_feeder, minute)
-        == (is_on(@study, old @reconnections, any_feeder, minute)
+      is_on(@study, @closings, any_feeder, minute)
+        == (is_on(@study, old @closings, any_feeder, minute)
           or (any_feeder == feeder and lasts(@study.feeders[feeder], on_at, minute)))
     }
   }
@@ -404,7 +390,7 @@ fn Substation.close(edit self, feeder: Size, on_at: Size, by_timer: Bool) {
     lasts(@study.feeders[feeder], on_at, minute) == (on_at <= minute < supply.off_at)
   }
 
-  @reconnections.push(Reconnection { feeder, off_at: @off_at(feeder), on_at, by_timer })
+  @closings.push(Closing { feeder, off_at: @off_at(feeder), on_at, by_timer })
   @surges.push(supply.surge)
   add_demand(edit @kva, @study.feeders[feeder], supply)
   @supplies[feeder] = supply
@@ -427,10 +413,10 @@ pub fn Substation.pass_minute(edit self, causes: [Cause?]) {
   @now += 1
 }
 
-// True if a reconnection's look-ahead or its surge goes on past now. A timer's closing counts as
-// one here, as it does when everything is reconnected at once.
+// True if a closing's look-ahead or its surge goes on past now. A timer has no look-ahead of its
+// own, but its closing is given one here, as it is when everything is reconnected at once.
 pub fn Substation.is_recovering(self) -> Bool {
-  @reconnections.any(it => @now < it.on_at + @study.look_ahead)
+  @closings.any(it => @now < it.on_at + @study.look_ahead)
     or @supplies.any(it => @now < it.off_at and not it.surge.is_over(@now - it.on_at))
 }
 

@@ -31,7 +31,7 @@ test "a feeder waits from the end of its outage until it's reconnected" {
 
   station.reconnect(0)
   expect not station.is_waiting(0)
-  expect station.reconnections == [Reconnection { feeder: 0, off_at: 10, on_at: 80 }]
+  expect station.closings == [Closing { feeder: 0, off_at: 10, on_at: 80, by_timer: false }]
 }
 
 test "waiting makes the surge larger" {

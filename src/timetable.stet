@@ -1,15 +1,15 @@
-// What a timetable means, worked out from the study and the list of reconnections alone. Claims
+// What a timetable means, worked out from the study and the list of closings alone. Claims
 // compare the substation's running records with this, so none of its code may be used here.
 import ./rebound { Rebound, Surge }
 import ./study { Feeder, Study }
 
-// A feeder, by its place in the study, that went off and was brought back, by the operator or
-// else by its timer.
-pub data Reconnection { feeder: Size, off_at: Size, on_at: Size, by_timer: Bool = false }
+// A feeder, by its place in the study, that went off and was brought back. Its breaker is closed
+// either by its timer or by the operator, and only the operator's closing is a "reconnection".
+pub data Closing { feeder: Size, off_at: Size, on_at: Size, by_timer: Bool }
 
 // The timers' closings are listed first. Each of the operator's reconnections comes at least `gap`
 // minutes after every one of the operator's that's listed before it.
-pub spec fn are_apart(timetable: [Reconnection], gap: Int) -> Bool {
+pub spec fn are_apart(timetable: [Closing], gap: Int) -> Bool {
   every later in 0..timetable.size {
     every earlier in 0..later {
       if not timetable[earlier].by_timer {
@@ -25,23 +25,23 @@ pub spec fn lasts(feeder: Feeder, closed_at: Size, minute: Size) -> Bool {
 }
 
 // How many of a feeder's closings last until `minute`. Each breaker is closed at the start.
-pub spec fn closings(study: Study, timetable: [Reconnection], feeder: Size, minute: Size) -> Int {
+pub spec fn count_lasting(study: Study, timetable: [Closing], feeder: Size, minute: Size) -> Int {
   if feeder >= study.feeders.size { return 0 }
   (if lasts(study.feeders[feeder], 0, minute) { 1 } else { 0 })
     + timetable.count(it => it.feeder == feeder and lasts(study.feeders[feeder], it.on_at, minute))
 }
 
-pub spec fn is_on(study: Study, timetable: [Reconnection], feeder: Size, minute: Size) -> Bool {
+pub spec fn is_on(study: Study, timetable: [Closing], feeder: Size, minute: Size) -> Bool {
   claim if result {
     feeder < study.feeders.size and not study.feeders[feeder].is_scheduled_off(minute)
   }
 
-  closings(study, timetable, feeder, minute) > 0
+  count_lasting(study, timetable, feeder, minute) > 0
 }
 
 // In the whole study, a feeder that's on a timer is off in just the minutes that it's scheduled to
 // be.
-pub spec fn keeps_to_its_timer(study: Study, timetable: [Reconnection], feeder: Size) -> Bool {
+pub spec fn keeps_to_its_timer(study: Study, timetable: [Closing], feeder: Size) -> Bool {
   feeder < study.feeders.size
     and if study.feeders[feeder].has_timer {
       every minute in 0..study.minutes {
@@ -51,7 +51,7 @@ pub spec fn keeps_to_its_timer(study: Study, timetable: [Reconnection], feeder: 
 }
 
 // How many of the minutes before `end` a feeder is off for, outside its scheduled outages.
-pub spec fn extra_outage(study: Study, timetable: [Reconnection], feeder: Size, end: Size) -> Int {
+pub spec fn extra_outage(study: Study, timetable: [Closing], feeder: Size, end: Size) -> Int {
   if feeder >= study.feeders.size { return 0 }
   range_list(0, end).count(minute => {
     not (is_on(study, timetable, feeder, minute) or study.feeders[feeder].is_scheduled_off(minute))
@@ -59,7 +59,7 @@ pub spec fn extra_outage(study: Study, timetable: [Reconnection], feeder: Size, 
 }
 
 // When a feeder's breaker was last closed.
-pub spec fn last_closed_at(timetable: [Reconnection], feeder: Size) -> Size {
+pub spec fn last_closed_at(timetable: [Closing], feeder: Size) -> Size {
   last = timetable.last() else return 0
   if last.feeder == feeder { return last.on_at }
   last_closed_at(timetable[..timetable.size - 1], feeder)
@@ -67,7 +67,7 @@ pub spec fn last_closed_at(timetable: [Reconnection], feeder: Size) -> Size {
 
 // The surge that followed. It goes by the whole time off, and by what the supply before hadn't yet
 // made up for when it was cut.
-pub spec fn last_surge(rebound: Rebound, timetable: [Reconnection], feeder: Size) -> Surge {
+pub spec fn last_surge(rebound: Rebound, timetable: [Closing], feeder: Size) -> Surge {
   last = timetable.last() else return rebound.after(0.0)
   earlier = timetable[..timetable.size - 1]
   surge = last_surge(rebound, earlier, feeder)
@@ -77,7 +77,7 @@ pub spec fn last_surge(rebound: Rebound, timetable: [Reconnection], feeder: Size
 }
 
 // The surge that followed the closing at this place in the timetable.
-pub spec fn surge_of(study: Study, timetable: [Reconnection], index: Int) -> Surge? {
+pub spec fn surge_of(study: Study, timetable: [Closing], index: Int) -> Surge? {
   closing = try timetable.get(index)
   feeder = try study.feeders.get(closing.feeder)
   last_surge(feeder.rebound, timetable[..index + 1], closing.feeder)
@@ -93,7 +93,7 @@ pub spec fn uncut_kva(feeders: [Feeder], minute: Size) -> F64 {
 
 // The transformer's load in one minute: each closing that lasts until then adds its feeder's normal
 // load, times its surge. They're added in the order that they were made, which fixes the rounding.
-pub spec fn kva_at(study: Study, timetable: [Reconnection], minute: Size) -> F64 {
+pub spec fn kva_at(study: Study, timetable: [Closing], minute: Size) -> F64 {
   last = timetable.last() else return uncut_kva(study.feeders, minute)
   others = kva_at(study, timetable[..timetable.size - 1], minute)
   feeder = study.feeders.get(last.feeder) else return others

@@ -26,7 +26,7 @@ proof fn adds_up_until(station: Substation, all: [Interruption], feeder: Size, e
     feeder < station.study.feeders.size,
     end <= station.now
   claim all.sum(it => it.extra_before(station.study, feeder, end))
-    == extra_outage(station.study, station.reconnections, feeder, end)
+    == extra_outage(station.study, station.closings, feeder, end)
 
   if end > 0 {
     adds_up_until(station, all, feeder, end - 1)
@@ -48,13 +48,13 @@ proof fn counts_its_own(study: Study, it: Interruption, feeder: Size, end: Size)
 }
 
 proof fn totals_are_exact(station: Substation, all: [Interruption]) {
-  require every it in station.reconnections { it.on_at <= station.now },
+  require every it in station.closings { it.on_at <= station.now },
     lists_the_timetable(station, all),
     covers_each_minute_off(station, all),
     every it in all { is_counted_exactly(station, it) }
   claim every feeder in 0..station.study.feeders.size {
     all.filter(it => it.feeder == feeder).sum(it => it.extra_minutes)
-      == extra_outage(station.study, station.reconnections, feeder, station.now)
+      == extra_outage(station.study, station.closings, feeder, station.now)
   } by {
     prove every it in all {
       it.extra_before(station.study, feeder, station.now)
@@ -81,7 +81,7 @@ proof fn nobody_is_left_off(station: Substation, all: [Interruption]) {
     every it in all { is_counted_exactly(station, it) }
   claim if station.now == station.study.minutes {
     all.filter(it => it.on_at is none).is_empty() == every feeder in 0..station.study.feeders.size {
-      is_on(station.study, station.reconnections, feeder, station.now - 1)
+      is_on(station.study, station.closings, feeder, station.now - 1)
     }
   }
 
@@ -90,7 +90,7 @@ proof fn nobody_is_left_off(station: Substation, all: [Interruption]) {
     if it.on_at is none {
       it.covers(it.feeder, station.now - 1)
         and all.count(other => other.covers(it.feeder, station.now - 1)) > 0
-        and not is_on(station.study, station.reconnections, it.feeder, station.now - 1)
+        and not is_on(station.study, station.closings, it.feeder, station.now - 1)
     }
   }
 }
