@@ -1,7 +1,7 @@
 // The report that the engineer reads.
 import printf
 import unicode
-import ./outcome { Interruption, Outcome, Peak }
+import ./outcome { Interruption, Outcome }
 import ./overload { reaches }
 import ./overrun { Overrun }
 import ./study { Study }
@@ -19,27 +19,32 @@ pub fn render(study: Study, staged: Outcome, at_once: Outcome) -> Text {
   ].join("\n")
 }
 
-type Switching { minute: Size, cells: List<Text> }
+// Within a minute, the rows come in this order.
+type Switch = off | timer | on
+
+type Switching { minute: Size, switch: Switch, interruption: Interruption }
+
+// Cuts and timers go by their feeders' places in the study. Reconnections in one minute all rank
+// the same, so a stable sort leaves them in the order that they were made.
+fn Switching.rank(self) -> (Size, Int, Size) {
+  (@minute, Int(@switch), if @switch is :on { 0 } else { @interruption.feeder })
+}
+
+fn switchings(interruptions: [Interruption]) -> List<Switching> {
+  var all = List<Switching>()
+  for interruption in interruptions {
+    all.push(Switching { minute: interruption.off_at, switch: :off, interruption })
+    minute = interruption.on_at else continue
+    switch: Switch = if interruption.by_timer { :timer } else { :on }
+    all.push(Switching { minute, switch, interruption })
+  }
+
+  all.sort_by(it => it.rank())
+  all
+}
 
 fn timetable(study: Study, staged: Outcome) -> Text {
   if staged.interruptions.is_empty() { return "No outage is scheduled.\n" }
-
-  // The sort is stable, so in one minute the cuts come first, then the timers by feeder, and
-  // then the reconnections in their order.
-  var switchings = List<Switching>()
-  for cut in staged.interruptions.sorted_by(it => it.feeder) {
-    switchings.push(switching(study, staged, cut.off_at, "off", cut.feeder))
-  }
-
-  for cut in staged.interruptions {
-    on_at = cut.on_at else continue
-    action = if cut.by_timer { "timer" } else { "on" }
-    var reconnection = switching(study, staged, on_at, action, cut.feeder)
-    reconnection.cells.append(["{on_at - cut.off_at}", "{cut.extra_minutes}"])
-    switchings.push(reconnection)
-  }
-
-  switchings.sort_by(it => it.minute)
 
   var rows: List<List<Text>> = [
     [
@@ -47,23 +52,25 @@ fn timetable(study: Study, staged: Outcome) -> Text {
       "Extra minutes",
     ],
   ]
-  for it in switchings { rows.push(it.cells) }
+  for it in switchings(staged.interruptions) { rows.push(it.cells(study, staged)) }
   unicode.format_table(rows, [:left, :left, :left, :right, :right, :right, :right, :right])
 }
 
-fn switching(study: Study, staged: Outcome, minute: Size, action: Str, feeder: Size) -> Switching {
-  heat = staged.heats[minute]
-  Switching {
-    minute,
-    cells: [
-      "{study.start.plus(minute)}",
-      action,
-      study.feeders[feeder].name,
-      whole_kva(staged.loads[minute]),
-      degrees(heat.oil),
-      degrees(heat.winding()),
-    ],
+fn Switching.cells(self, study: Study, staged: Outcome) -> List<Text> {
+  heat = staged.heats[@minute]
+  var cells: List<Text> = [
+    "{study.start.plus(@minute)}",
+    @switch.name,
+    study.feeders[@interruption.feeder].name,
+    whole_kva(staged.loads[@minute]),
+    degrees(heat.oil),
+    degrees(heat.winding()),
+  ]
+  if @switch is not :off {
+    cells.append(["{@minute - @interruption.off_at}", "{@interruption.extra_minutes}"])
   }
+
+  cells
 }
 
 fn extra_outage(study: Study, staged: Outcome) -> Text {
@@ -148,8 +155,8 @@ fn verdict(study: Study, staged: Outcome, at_once: Outcome) -> Text {
     text.add("This timetable keeps to its overload limits.\n")
   }
 
-  for cut in staged.still_off() {
-    name = printf.replace_control_chars(study.feeders[cut.feeder].name)
+  for interruption in staged.still_off() {
+    name = printf.replace_control_chars(study.feeders[interruption.feeder].name)
     text.add("WARNING: {name} is still off when the study ends, ")
     text.add("at {study.start.plus(study.minutes)}.\n")
   }

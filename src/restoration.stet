@@ -2,7 +2,7 @@
 import ./delay { Cause, Delay }
 import ./study { Study }
 import ./substation { Substation, keeps_to_overloads, stays_under_limit }
-import ./timetable { are_apart, is_on, keeps_to_its_timer }
+import ./timetable { is_on, keeps_the_gap, keeps_to_its_timer }
 
 // Reconnects each feeder in the minute that its outage ends, however hot the transformer gets.
 // A timer would do no different, so none is set.
@@ -57,7 +57,7 @@ pub fn staged(study: Study) -> Substation {
   }
 
   claim before Substation.reconnect(at, feeder) { is_first_in_line(at, feeder) }
-  claim are_apart(result.closings, study.closing_gap)
+  claim keeps_the_gap(result.closings, study.closing_gap)
 
   // A feeder on a timer is off for exactly its scheduled minutes, and only its timer closes it. No
   // other feeder is let off the rules above.

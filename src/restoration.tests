@@ -4,9 +4,12 @@ import ./samples { feeder, study_of, timed }
 import ./study { Feeder }
 import ./thermal { Limit }
 
-// Lists each closing as its feeder's name and its minute.
+// Lists the closings in order of time, each as its feeder's name and its minute.
 fn order(station: Substation) -> Text {
-  station.closings.map(it => "{station.study.feeders[it.feeder].name}@{it.on_at}").join(" ")
+  station.closings
+    .sorted_by(it => it.on_at)
+    .map(it => "{station.study.feeders[it.feeder].name}@{it.on_at}")
+    .join(" ")
 }
 
 test "all at once, each feeder comes back as its outage ends" {
@@ -167,7 +170,7 @@ test "a timer neither waits for the gap nor starts one, and doesn't end one" {
     timed(feeder("S", 10.0, [(0, 59)])),
     essential(timed(feeder("T", 10.0, [(0, 63)]))),
   ]
-  expect order(staged(Study { ..study_of(feeders), closing_gap: 5 })) == "S@59 T@63 A@60 B@65"
+  expect order(staged(Study { ..study_of(feeders), closing_gap: 5 })) == "S@59 A@60 T@63 B@65"
 }
 
 // A would fit at minute 120 if T stayed off. Its minute agrees with a separate integration.
@@ -181,7 +184,7 @@ test "a look-ahead sees the heat of a timer that's still to close" {
 
 // A is due at minute 60, so the last minute of that look-ahead is 179. T's surge is about 250 kVA.
 test "a look-ahead sees the load of a timer that closes in its last minute, and no later" {
-  (due, expected) = each((179, "T@179 A@212"), (180, "T@180 A@60"))
+  (due, expected) = each((179, "T@179 A@212"), (180, "A@60 T@180"))
   feeders = [feeder("A", 10.0, [(0, 60)]), timed(feeder("T", 100.0, [(0, due)]))]
   expect order(staged(limited_to(255.0, 0, study_of(feeders)))) == expected
 }

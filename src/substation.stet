@@ -7,7 +7,7 @@ import ./rebound { Surge }
 import ./study { Feeder, Study }
 import ./thermal { Heat }
 import ./timetable {
-  Closing, are_apart, count_lasting, extra_outage, is_on, keeps_to_its_timer, kva_at,
+  Closing, is_in_planning_order, count_lasting, extra_outage, is_on, keeps_to_its_timer, kva_at,
   last_closed_at, last_surge, lasts, surge_of, uncut_kva,
 }
 
@@ -23,7 +23,8 @@ pub type Substation {
   pub readonly kva: List<F64>,
   runs: List<Size>,  // the minutes in a row that the load has been at or over each overload limit
   supplies: List<Supply>,  // each feeder's last in `closings`
-  // First all of the timers' closings, even those to come, and then the operator's so far.
+  // All of the timers' closings, even those to come, and then the reconnections so far. For why
+  // that isn't the order of time, see `is_in_planning_order`.
   pub readonly closings: List<Closing>,
   pub readonly surges: List<Surge>,  // the one that follows each of `closings`
   pub readonly delays: List<Delay>,  // each feeder's so far
@@ -47,7 +48,7 @@ pub type Substation {
       is_all_scheduled(@study.feeders[it.feeder], it.off_at, it.on_at)
     }
   }
-  claim are_apart(@closings, 0)
+  claim is_in_planning_order(@closings)
   claim every feeder, supply in @supplies {
     every minute in 0..@kva.size {
       is_accounted_for(@study, @closings, feeder, supply.off_at, minute)
@@ -254,10 +255,11 @@ fn Substation.is_due(self, feeder: Size, minute: Size) -> Bool {
   @off_at(feeder) <= minute and not @study.feeders[feeder].is_scheduled_off(minute)
 }
 
-// True if the operator's last reconnection was too recent for there to be another now.
+// True if the last reconnection was too recent for there to be another now.
 pub fn Substation.is_in_gap(self) -> Bool {
   claim result == any it in @closings { not it.by_timer and @now - it.on_at < @study.closing_gap }
 
+  // In planning order, the last closing is the latest reconnection, if there has been one.
   @closings.last() is some(last) and not last.by_timer and @now - last.on_at < @study.closing_gap
 }
 

@@ -1,4 +1,4 @@
-import ./samples { feeder, study_of }
+import ./samples { feeder, study_of, timed }
 
 fn Substation.pass_until(edit self, minute: Size) {
   while @now < minute {
@@ -32,6 +32,18 @@ test "a feeder waits from the end of its outage until it's reconnected" {
   station.reconnect(0)
   expect not station.is_waiting(0)
   expect station.closings == [Closing { feeder: 0, off_at: 10, on_at: 80, by_timer: false }]
+}
+
+test "the timers' closings are all planned first, by feeder, however late they are" {
+  study = study_of([
+    feeder("A", 10.0, [(0, 60)]),
+    timed(feeder("S", 10.0, [(0, 63)])),
+    timed(feeder("T", 10.0, [(0, 59)])),
+  ])
+  var station = Substation.with_timers(study)
+  station.pass_until(60)
+  station.reconnect(0)
+  expect station.closings.map(it => it.on_at) == [63, 59, 60]
 }
 
 test "waiting makes the surge larger" {

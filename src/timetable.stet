@@ -7,13 +7,25 @@ import ./study { Feeder, Study }
 // either by its timer or by the operator, and only the operator's closing is a "reconnection".
 pub data Closing { feeder: Size, off_at: Size, on_at: Size, by_timer: Bool }
 
-// The timers' closings are listed first. Each of the operator's reconnections comes at least `gap`
-// minutes after every one of the operator's that's listed before it.
-pub spec fn are_apart(timetable: [Closing], gap: Int) -> Bool {
+// A timetable is in the order that it's planned in, which isn't the order of time. All of the
+// timers' closings come first, even the latest, since every look-ahead has to see them. The
+// reconnections follow in order of time, so the latest of those is last.
+pub spec fn is_in_planning_order(timetable: [Closing]) -> Bool {
   every later in 0..timetable.size {
     every earlier in 0..later {
       if not timetable[earlier].by_timer {
-        not timetable[later].by_timer and timetable[later].on_at - timetable[earlier].on_at >= gap
+        not timetable[later].by_timer and timetable[earlier].on_at <= timetable[later].on_at
+      }
+    }
+  }
+}
+
+// Each reconnection comes at least `gap` minutes after every one that's listed before it.
+pub spec fn keeps_the_gap(timetable: [Closing], gap: Int) -> Bool {
+  every later in 0..timetable.size {
+    every earlier in 0..later {
+      if not timetable[earlier].by_timer and not timetable[later].by_timer {
+        timetable[later].on_at - timetable[earlier].on_at >= gap
       }
     }
   }
