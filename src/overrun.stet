@@ -63,11 +63,11 @@ fn longest_overrun(station: Substation, rebound_name: Str) -> Overrun? {
   }
 
   var longest: Overrun? = none
-  for index, closing in station.closings {
+  for closing in station.closings {
     feeder = station.study.feeders[closing.feeder]
     if feeder.rebound_name != rebound_name { continue }
     ends_at = feeder.rebound.last_outage_minutes()
-    used_for = station.surges[index].whole_outage_minutes()
+    used_for = closing.surge.whole_outage_minutes()
     if used_for > ends_at and used_for > (longest?.used_for else 0.0) {
       longest = Overrun { rebound_name, ends_at, used_for }
     }

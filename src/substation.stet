@@ -26,7 +26,6 @@ pub type Substation {
   // All of the timers' closings, even those to come, and then the reconnections so far. For why
   // that isn't the order of time, see `is_in_planning_order`.
   pub readonly closings: List<Closing>,
-  pub readonly surges: List<Surge>,  // the one that follows each of `closings`
   pub readonly delays: List<Delay>,  // each feeder's so far
 }
   claim @now <= @study.minutes and @kva.size == @study.air.size
@@ -59,8 +58,9 @@ pub type Substation {
     supply.on_at == last_closed_at(@closings, feeder)
       and identical(supply.surge, last_surge(@study.feeders[feeder].rebound, @closings, feeder))
   }
-  claim @surges.size == @closings.size
-  claim every index, surge in @surges { identical(some(surge), surge_of(@study, @closings, index)) }
+  claim every index, it in @closings {
+    identical(some(it.surge), surge_of(@study, @closings, index))
+  }
   // The loads are those of the closings, and of nothing else.
   claim every minute, kva in @kva { identical(kva, kva_at(@study, @closings, minute)) }
   // A feeder's causes add up to its extra minutes.
@@ -152,7 +152,6 @@ pub fn Substation.new(study: Study) -> Substation {
     runs: List.filled(study.overloads.size, 0),
     supplies,
     closings: [],
-    surges: [],
     delays: List.filled(study.feeders.size, Delay {}),
   }
 }
@@ -345,9 +344,19 @@ pub fn Substation.reconnect(edit self, feeder: Size) {
   proved require @now < @study.minutes, feeder < @study.feeders.size, @is_waiting(feeder)
 
   claim identical(@kva, (old self).kva_with(feeder)) and @delays == old @delays
-  claim @closings
-    == old @closings
-      + [Closing { feeder, off_at: old @off_at(feeder), on_at: @now, by_timer: false }]
+  claim identical(
+    @closings,
+    old @closings + [
+      Closing {
+        feeder,
+        off_at: old @off_at(feeder),
+        on_at: @now,
+        by_timer: false,
+        surge: (old self).next_supply(feeder, @now).surge,
+      },
+    ],
+  )
+
   claim every time in 0..=@now {
     identical(heat_at(@study, @kva, time), heat_at(@study, old @kva, time))
   }
@@ -392,8 +401,7 @@ fn Substation.close(edit self, feeder: Size, on_at: Size, by_timer: Bool) {
     lasts(@study.feeders[feeder], on_at, minute) == (on_at <= minute < supply.off_at)
   }
 
-  @closings.push(Closing { feeder, off_at: @off_at(feeder), on_at, by_timer })
-  @surges.push(supply.surge)
+  @closings.push(Closing { feeder, off_at: @off_at(feeder), on_at, by_timer, surge: supply.surge })
   add_demand(edit @kva, @study.feeders[feeder], supply)
   @supplies[feeder] = supply
 }

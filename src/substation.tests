@@ -31,7 +31,8 @@ test "a feeder waits from the end of its outage until it's reconnected" {
 
   station.reconnect(0)
   expect not station.is_waiting(0)
-  expect station.closings == [Closing { feeder: 0, off_at: 10, on_at: 80, by_timer: false }]
+  surge = samples.homes.after(70.0)
+  expect station.closings == [Closing { feeder: 0, off_at: 10, on_at: 80, by_timer: false, surge }]
 }
 
 test "the timers' closings are all planned first, by feeder, however late they are" {

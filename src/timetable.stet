@@ -5,7 +5,13 @@ import ./study { Feeder, Study }
 
 // A feeder, by its place in the study, that went off and was brought back. Its breaker is closed
 // either by its timer or by the operator, and only the operator's closing is a "reconnection".
-pub data Closing { feeder: Size, off_at: Size, on_at: Size, by_timer: Bool }
+pub data Closing {
+  feeder: Size,
+  off_at: Size,
+  on_at: Size,
+  by_timer: Bool,
+  surge: Surge,  // the substation's record, so nothing below reads it: see `surge_of`
+}
 
 // A timetable is in the order that it's planned in, which isn't the order of time. All of the
 // timers' closings come first, even the latest, since every look-ahead has to see them. The
