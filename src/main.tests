@@ -1,17 +1,35 @@
 // These tests run the real main on a simulated machine.
 import server/scenarios { CommandResult, run_command, start_command }
 import ./samples
+import ./study_json {
+  FeederJson, OutageJson, StudyJson, TransformerJson, essential, evening, example, feeder, homes,
+  limit, outage, reading, rebound, small, timed,
+}
 
 fn with_tool(scene: fn()) {
   scenarios.run(main, autostart: false, files: [("study.json", samples.file)], scene)
 }
 
-fn run_with(part: Str, replacement: Str) -> CommandResult {
-  run_command("", input: samples.file.replace(part, replacement))
-}
+fn run_study(study: StudyJson) -> CommandResult { run_command("", input: study.file()) }
 
 fn refused(message: Str) -> CommandResult {
   CommandResult { exit_code: 2, stderr: "restoration-heat: {message}\n" }
+}
+
+// Checks the exit code and the whole report, and that nothing else is printed.
+fn check_report(study: StudyJson, exit_code: u8, stdout: Str) {
+  with_tool(() => {
+    expect run_study(study) == CommandResult { exit_code, stdout }
+  })
+}
+
+// Checks that the study gets no report, and a message that has these words.
+fn check_refusal(study: StudyJson, words: Str) {
+  with_tool(() => {
+    result = run_study(study)
+    expect result.exit_code == 2 and result.stdout == ""
+    expect result.stderr.contains(words)
+  })
 }
 
 test "a file and standard input give the same report" with scenarios {
@@ -31,15 +49,19 @@ test "the comparison shows the overheating that the timetable avoids" with scena
 }
 
 test "a feeder that's left off exits with 1" with scenarios {
+  var study = small()
+  study.feeders[1].load_kva = [900.0]
   with_tool(() => {
-    result = run_with("[300]", "[900]")
+    result = run_study(study)
     expect result.exit_code == 1 and result.stdout.contains("WARNING: Clinic is still off")
   })
 }
 
 test "overheating exits with 1" with scenarios {
+  var study = small()
+  study.feeders[0].load_kva = [400.0, 100.0, 300.0, 1200.0]
   with_tool(() => {
-    result = run_with("520", "1200")
+    result = run_study(study)
     expect result.exit_code == 1 and result.stdout.contains("WARNING: this timetable first reaches")
   })
 }
@@ -54,25 +76,17 @@ test "breaking an overload limit exits with 1, though all else is well" with sce
       "WARNING: this timetable first breaks an overload limit (1 kVA, 419 min) at 2027-01-08 03:59.",
     ),
   )
-  input = samples.file
-    .replace("04:00", "06:00")
-    .replace("02:00", "04:00")
-    .replace(`celsius": 120`, `celsius": 120, "overloads": [{"kva": 1, "minutes": ` + "{minutes}}]")
+  study = StudyJson {
+    ..small(),
+    until: "2027-01-08 04:00",
+    limit: limit(120.0, overloads: [(1.0, minutes)]),
+    air: [reading("2027-01-07 17:00", 31.0), reading("2027-01-08 06:00", 20.0)],
+  }
+
   with_tool(() => {
-    result = run_command("", input)
+    result = run_study(study)
     expect result.exit_code == exit_code and result.stdout.count("WARNING") == exit_code
     expect result.stdout.contains("stays under the limit (winding 120 °C).\n{verdict}\n")
-  })
-}
-
-test "bad input exits with 2, and prints no report" with scenarios {
-  with_tool(() => {
-    expect run_command("x") == refused(`"x": no such file or folder`)
-    expect run_with("1000", "-1") == refused(`"transformer.rated_kva": must be above 0`)
-    expect run_with("[300]", "[300000]")
-      == refused("the temperatures are too high to work out; check the units")
-    expect run_command("", input: "").exit_code == 2
-    expect run_command("--nonsense").exit_code == 2
   })
 }
 
@@ -84,53 +98,49 @@ test "a reader that goes away ends the tool with 141" with scenarios {
   })
 }
 
-// A study of one evening, whose other fields are these.
-fn evening(fields: [Str]) -> Text {
-  common = [
-    `"from": "2027-07-14 16:00", "until": "2027-07-14 23:00"`,
-    `"transformer": {"rated_kva": 1000, "oil_rise": 52, "winding_rise": 26, "loss_ratio": 6`,
-    `"oil_exponent": 0.8, "winding_exponent": 1.3, "oil_minutes": 210, "winding_minutes": 10`,
-    `"k11": 0.5, "k21": 2, "k22": 2, "paper": "kraft"}`,
-    `"air": [{"at": "2027-07-14 16:00", "celsius": 15}, {"at": "2027-07-15 03:00", "celsius": 15}]`,
-    `"rebounds": {"homes": {"growth": [{"outage_minutes": 60, "peak_factor": 2`,
-    `"hold_minutes": 10}], "decay_minutes": 10}}`,
-  ]
-  "\{{common.join(", ")}, {fields.join(", ")}}"
-}
-
-fn feeder(name: Str, load_kva: Str) -> Text {
-  essential = name == "Clinic" or name == "Pumps"
-  `{"rebound": "homes", `
-    + "\"name\": \"{name}\", \"essential\": {essential}, \"load_kva\": [{load_kva}]}"
-}
-
-// Lists feeders by their names and loads. Clinic and Pumps are the essential ones.
-fn feeders(all: [(Str, Str)]) -> Text {
-  "\"feeders\": [{all.map(((name, load_kva)) => feeder(name, load_kva)).join(", ")}]"
-}
-
-fn outages(all: [(Str, Str, Str)]) -> Text {
-  entries = all.map(((from, until, names)) => {
-    cuts = if names.is_empty() { "" } else { ", \"feeders\": [{names}]" }
-    "\{\"from\": \"2027-07-14 {from}\", \"until\": \"2027-07-14 {until}\"{cuts}}"
-  })
-
-  "\"outages\": [{entries.join(", ")}]"
-}
-
-fn check_report(input: Str, exit_code: u8, stdout: Str) {
+test "bad input exits with 2, and prints no report" with scenarios {
+  var unrated = small(), overloaded = small()
+  unrated.transformer.rated_kva = -1.0
+  overloaded.feeders[1].load_kva = [300_000.0]
   with_tool(() => {
-    expect run_command("", input) == CommandResult { exit_code, stdout }
+    expect run_command("x") == refused(`"x": no such file or folder`)
+    expect run_study(unrated) == refused(`"transformer.rated_kva": must be above 0`)
+    expect run_study(overloaded)
+      == refused("the temperatures are too high to work out; check the units")
+    expect run_command("", input: "").exit_code == 2
+    expect run_command("--nonsense").exit_code == 2
   })
 }
 
-test "with neither setting, a wait is for heat" with scenarios {
-  input = evening([
-    `"look_ahead_minutes": 120`,
-    `"limit": {"winding_celsius": 72}`,
-    feeders([("Flats", "400"), ("Clinic", "300")]),
-    outages([("17:00", "19:00", "")]),
-  ])
+test "a negative allowance is refused" with scenarios {
+  study = StudyJson { ..evening(), limit: limit(140.0, overloads: [(1400.0, 0), (1200.0, -1)]) }
+  check_refusal(study, "overloads[1].minutes")
+}
+
+test "a gap that isn't whole is refused" with scenarios {
+  check_refusal(
+    StudyJson { ..evening(), minutes_between_closings: 1.5 },
+    "minutes_between_closings",
+  )
+}
+
+test "a timer that isn't true or false is refused" with scenarios {
+  var study = evening()
+  study.feeders[1].timer = :text("yes")
+  check_refusal(study, "feeders[1].timer")
+}
+
+test "a mistake in a rebound is refused by the rebound's name" with scenarios {
+  var study = example()
+  study.rebounds["business"].decay_minutes = 0.0
+  with_tool(() => {
+    expect run_study(study) == refused(`"rebounds.business.decay_minutes": must be above 0`)
+  })
+}
+
+test "with no gap and no overload limit, a wait is for heat" with scenarios {
+  study = StudyJson { ..evening(), limit: limit(72.0) }
+
   report = """
     Switching timetable
     Time              Switch  Feeder  Load kVA  Oil °C  Winding °C  Minutes off  Extra minutes
@@ -160,27 +170,28 @@ test "with neither setting, a wait is for heat" with scenarios {
     The surge may be too low: rebound "homes" ends at 60 minutes, but is used for 138.
 
     """
-  check_report(input, 0, report)
+  check_report(study, 0, report)
 }
 
 test "a gap spaces the reconnections, but not the cuts" with scenarios {
-  input = evening([
-    `"look_ahead_minutes": 120, "minutes_between_closings": 5`,
-    `"limit": {"winding_celsius": 140}`,
-    feeders([
-      ("Flats", "200"),
-      ("Shops", "150"),
-      ("Farms", "100"),
-      ("Clinic", "120"),
-      ("Works", "50"),
-    ]),
-    outages([
-      ("17:30", "19:00", `"Flats"`),
-      ("17:00", "19:00", `"Shops", "Farms"`),
-      ("17:00", "19:02", `"Clinic"`),
-      ("19:03", "20:03", `"Works"`),
-    ]),
-  ])
+  study = StudyJson {
+    ..evening(),
+    minutes_between_closings: 5.0,
+    feeders: [
+      feeder("Flats", 200.0),
+      feeder("Shops", 150.0),
+      feeder("Farms", 100.0),
+      essential(feeder("Clinic", 120.0)),
+      feeder("Works", 50.0),
+    ],
+    outages: [
+      outage("17:30", "19:00", ["Flats"]),
+      outage("17:00", "19:00", ["Shops", "Farms"]),
+      outage("17:00", "19:02", ["Clinic"]),
+      outage("19:03", "20:03", ["Works"]),
+    ],
+  }
+
   report = """
     Switching timetable
     Time              Switch  Feeder  Load kVA  Oil °C  Winding °C  Minutes off  Extra minutes
@@ -220,16 +231,12 @@ test "a gap spaces the reconnections, but not the cuts" with scenarios {
     The surge may be too low: rebound "homes" ends at 60 minutes, but is used for 130.
 
     """
-  check_report(input, 0, report)
+  check_report(study, 0, report)
 }
 
 test "a load that's exactly at a limit of no minutes breaks it" with scenarios {
-  input = evening([
-    `"look_ahead_minutes": 120`,
-    `"limit": {"winding_celsius": 140, "overloads": [{"kva": 1400, "minutes": 0}]}`,
-    feeders([("Flats", "400"), ("Clinic", "300")]),
-    outages([("17:00", "19:00", "")]),
-  ])
+  study = StudyJson { ..evening(), limit: limit(140.0, overloads: [(1400.0, 0)]) }
+
   report = """
     Switching timetable
     Time              Switch  Feeder  Load kVA  Oil °C  Winding °C  Minutes off  Extra minutes
@@ -260,16 +267,17 @@ test "a load that's exactly at a limit of no minutes breaks it" with scenarios {
     The surge may be too low: rebound "homes" ends at 60 minutes, but is used for 131.
 
     """
-  check_report(input, 0, report)
+  check_report(study, 0, report)
 }
 
 test "a run that began earlier holds a feeder back" with scenarios {
-  input = evening([
-    `"look_ahead_minutes": 120`,
-    `"limit": {"winding_celsius": 140, "overloads": [{"kva": 1000, "minutes": 11}]}`,
-    feeders([("Flats", "500"), ("Shops", "100")]),
-    outages([("17:00", "19:00", `"Flats"`), ("17:00", "19:05", `"Shops"`)]),
-  ])
+  study = StudyJson {
+    ..evening(),
+    limit: limit(140.0, overloads: [(1000.0, 11)]),
+    feeders: [feeder("Flats", 500.0), feeder("Shops", 100.0)],
+    outages: [outage("17:00", "19:00", ["Flats"]), outage("17:00", "19:05", ["Shops"])],
+  }
+
   report = """
     Switching timetable
     Time              Switch  Feeder  Load kVA  Oil °C  Winding °C  Minutes off  Extra minutes
@@ -300,17 +308,22 @@ test "a run that began earlier holds a feeder back" with scenarios {
     The surge may be too low: rebound "homes" ends at 60 minutes, but is used for 132.
 
     """
-  check_report(input, 0, report)
+  check_report(study, 0, report)
 }
 
 test "one feeder waits for load, for heat and for switching" with scenarios {
-  input = evening([
-    `"look_ahead_minutes": 120, "minutes_between_closings": 3`,
-    `"limit": {"winding_celsius": 104`,
-    `"overloads": [{"kva": 1500, "minutes": 15}, {"kva": 1800, "minutes": 0}]}`,
-    feeders([("Flats", "410"), ("Hillside", "330"), ("Shops", "170"), ("Clinic", "130")]),
-    outages([("17:00", "19:00", "")]),
-  ])
+  study = StudyJson {
+    ..evening(),
+    minutes_between_closings: 3.0,
+    limit: limit(104.0, overloads: [(1500.0, 15), (1800.0, 0)]),
+    feeders: [
+      feeder("Flats", 410.0),
+      feeder("Hillside", 330.0),
+      feeder("Shops", 170.0),
+      essential(feeder("Clinic", 130.0)),
+    ],
+  }
+
   report = """
     Switching timetable
     Time              Switch  Feeder    Load kVA  Oil °C  Winding °C  Minutes off  Extra minutes
@@ -347,17 +360,23 @@ test "one feeder waits for load, for heat and for switching" with scenarios {
     The surge may be too low: rebound "homes" ends at 60 minutes, but is used for 153.
 
     """
-  check_report(input, 0, report)
+  check_report(study, 0, report)
 }
 
 test "an overload that no reconnection caused is warned of" with scenarios {
-  input = evening([
-    `"look_ahead_minutes": 30`,
-    `"limit": {"winding_celsius": 140`,
-    `"overloads": [{"kva": 903, "minutes": 10}, {"kva": 958, "minutes": 0}]}`,
-    feeders([("Works", "0, 0, 0, 0, 0, 0, 0, 1000"), ("Farms", "500")]),
-    outages([("17:00", "18:00", `"Farms"`)]),
-  ])
+  works = FeederJson {
+    ..feeder("Works", 0.0),
+    load_kva: [0.0, 0.0, 0.0, 0.0, 0.0, 0.0, 0.0, 1000.0],
+  }
+
+  study = StudyJson {
+    ..evening(),
+    look_ahead_minutes: 30,
+    limit: limit(140.0, overloads: [(903.0, 10), (958.0, 0)]),
+    feeders: [works, feeder("Farms", 500.0)],
+    outages: [outage("17:00", "18:00", ["Farms"])],
+  }
+
   report = """
     Switching timetable
     Time              Switch  Feeder  Load kVA  Oil °C  Winding °C  Minutes off  Extra minutes
@@ -385,59 +404,17 @@ test "an overload that no reconnection caused is warned of" with scenarios {
     WARNING: Farms is still off when the study ends, at 2027-07-14 23:00.
 
     """
-  check_report(input, 1, report)
-}
-
-test "a negative allowance is refused" with scenarios {
-  input = evening([
-    `"look_ahead_minutes": 120`,
-    `"limit": {"winding_celsius": 140`,
-    `"overloads": [{"kva": 1400, "minutes": 0}, {"kva": 1200, "minutes": -1}]}`,
-    feeders([("Flats", "400"), ("Clinic", "300")]),
-    outages([("17:00", "19:00", "")]),
-  ])
-  with_tool(() => {
-    result = run_command("", input)
-    expect result.exit_code == 2 and result.stdout == ""
-    expect result.stderr.contains("overloads[1].minutes")
-  })
-}
-
-test "a gap that isn't whole is refused" with scenarios {
-  input = evening([
-    `"look_ahead_minutes": 120, "minutes_between_closings": 1.5`,
-    `"limit": {"winding_celsius": 140}`,
-    feeders([("Flats", "400"), ("Clinic", "300")]),
-    outages([("17:00", "19:00", "")]),
-  ])
-  with_tool(() => {
-    result = run_command("", input)
-    expect result.exit_code == 2 and result.stdout == ""
-    expect result.stderr.contains("minutes_between_closings")
-  })
-}
-
-// Gives the feeders with these names a value for "timer".
-fn with_timers(listed: Str, names: [Str], value: Str = "true") -> Text {
-  var text: Text = listed
-  for name in names {
-    text = text.replace("\"name\": \"{name}\"", "\"name\": \"{name}\", \"timer\": {value}")
-  }
-
-  text
+  check_report(study, 1, report)
 }
 
 test "a timer goes ahead of an essential feeder, which waits for heat" with scenarios {
-  input = evening([
-    `"look_ahead_minutes": 120`,
-    `"limit": {"winding_celsius": 72}`,
-    with_timers(
-      with_timers(feeders([("Flats", "400"), ("Clinic", "300")]), ["Flats"]),
-      ["Clinic"],
-      "false",
-    ),
-    outages([("17:00", "19:00", "")]),
-  ])
+  clinic = FeederJson { ..essential(feeder("Clinic", 300.0)), timer: :bool(false) }
+  study = StudyJson {
+    ..evening(),
+    limit: limit(72.0),
+    feeders: [timed(feeder("Flats", 400.0)), clinic],
+  }
+
   report = """
     Switching timetable
     Time              Switch  Feeder  Load kVA  Oil °C  Winding °C  Minutes off  Extra minutes
@@ -467,32 +444,30 @@ test "a timer goes ahead of an essential feeder, which waits for heat" with scen
     The surge may be too low: rebound "homes" ends at 60 minutes, but is used for 137.
 
     """
-  check_report(input, 0, report)
+  check_report(study, 0, report)
 }
 
 test "timers close after the cuts and before the reconnections, and outside the gap"
     with scenarios {
-  input = evening([
-    `"look_ahead_minutes": 120, "minutes_between_closings": 5`,
-    `"limit": {"winding_celsius": 140}`,
-    with_timers(
-      feeders([
-        ("Shops", "100"),
-        ("Flats", "80"),
-        ("Farms", "60"),
-        ("Pumps", "40"),
-        ("Mill", "30"),
-        ("Works", "20"),
-      ]),
-      ["Flats", "Pumps", "Mill"],
-    ),
-    outages([
-      ("17:30", "19:00", `"Flats"`),
-      ("17:00", "19:00", `"Shops", "Farms", "Pumps"`),
-      ("17:00", "19:02", `"Mill"`),
-      ("19:00", "20:00", `"Works"`),
-    ]),
-  ])
+  study = StudyJson {
+    ..evening(),
+    minutes_between_closings: 5.0,
+    feeders: [
+      feeder("Shops", 100.0),
+      timed(feeder("Flats", 80.0)),
+      feeder("Farms", 60.0),
+      timed(essential(feeder("Pumps", 40.0))),
+      timed(feeder("Mill", 30.0)),
+      feeder("Works", 20.0),
+    ],
+    outages: [
+      outage("17:30", "19:00", ["Flats"]),
+      outage("17:00", "19:00", ["Shops", "Farms", "Pumps"]),
+      outage("17:00", "19:02", ["Mill"]),
+      outage("19:00", "20:00", ["Works"]),
+    ],
+  }
+
   report = """
     Switching timetable
     Time              Switch  Feeder  Load kVA  Oil °C  Winding °C  Minutes off  Extra minutes
@@ -535,16 +510,16 @@ test "timers close after the cuts and before the reconnections, and outside the 
     The surge may be too low: rebound "homes" ends at 60 minutes, but is used for 125.
 
     """
-  check_report(input, 0, report)
+  check_report(study, 0, report)
 }
 
 test "timers that break the limits are warned of" with scenarios {
-  input = evening([
-    `"look_ahead_minutes": 120`,
-    `"limit": {"winding_celsius": 72, "overloads": [{"kva": 1300, "minutes": 5}]}`,
-    with_timers(feeders([("Flats", "400"), ("Clinic", "300")]), ["Flats", "Clinic"]),
-    outages([("17:00", "19:00", "")]),
-  ])
+  study = StudyJson {
+    ..evening(),
+    limit: limit(72.0, overloads: [(1300.0, 5)]),
+    feeders: [timed(feeder("Flats", 400.0)), timed(essential(feeder("Clinic", 300.0)))],
+  }
+
   report = """
     Switching timetable
     Time              Switch  Feeder  Load kVA  Oil °C  Winding °C  Minutes off  Extra minutes
@@ -577,21 +552,21 @@ test "timers that break the limits are warned of" with scenarios {
     The surge may be too low: rebound "homes" ends at 60 minutes, but is used for 120.
 
     """
-  check_report(input, 1, report)
+  check_report(study, 1, report)
 }
 
 test "a timer's outages that touch or overlap are one, and its surge carries over" with scenarios {
-  input = evening([
-    `"look_ahead_minutes": 120`,
-    `"limit": {"winding_celsius": 140}`,
-    with_timers(feeders([("Flats", "400"), ("Shops", "100")]), ["Flats"]),
-    outages([
-      ("16:30", "17:00", `"Flats"`),
-      ("17:00", "17:45", `"Flats"`),
-      ("17:30", "18:00", `"Flats"`),
-      ("18:05", "18:15", `"Flats"`),
-    ]),
-  ])
+  study = StudyJson {
+    ..evening(),
+    feeders: [timed(feeder("Flats", 400.0)), feeder("Shops", 100.0)],
+    outages: [
+      outage("16:30", "17:00", ["Flats"]),
+      outage("17:00", "17:45", ["Flats"]),
+      outage("17:30", "18:00", ["Flats"]),
+      outage("18:05", "18:15", ["Flats"]),
+    ],
+  }
+
   report = """
     Switching timetable
     Time              Switch  Feeder  Load kVA  Oil °C  Winding °C  Minutes off  Extra minutes
@@ -621,16 +596,16 @@ test "a timer's outages that touch or overlap are one, and its surge carries ove
     The surge may be too low: rebound "homes" ends at 60 minutes, but is used for 100.
 
     """
-  check_report(input, 0, report)
+  check_report(study, 0, report)
 }
 
 test "a timer closes in the study's last minute" with scenarios {
-  input = evening([
-    `"look_ahead_minutes": 120`,
-    `"limit": {"winding_celsius": 140}`,
-    with_timers(feeders([("Flats", "400"), ("Clinic", "300")]), ["Flats"]),
-    outages([("22:00", "22:59", `"Flats"`)]),
-  ])
+  study = StudyJson {
+    ..evening(),
+    feeders: [timed(feeder("Flats", 400.0)), essential(feeder("Clinic", 300.0))],
+    outages: [outage("22:00", "22:59", ["Flats"])],
+  }
+
   report = """
     Switching timetable
     Time              Switch  Feeder  Load kVA  Oil °C  Winding °C  Minutes off  Extra minutes
@@ -658,41 +633,12 @@ test "a timer closes in the study's last minute" with scenarios {
     The study ends too soon, so the peaks and aging may miss some surge.
 
     """
-  check_report(input, 0, report)
-}
-
-test "a timer that isn't true or false is refused" with scenarios {
-  input = evening([
-    `"look_ahead_minutes": 120`,
-    `"limit": {"winding_celsius": 140}`,
-    with_timers(feeders([("Flats", "400"), ("Clinic", "300")]), ["Clinic"], `"yes"`),
-    outages([("17:00", "19:00", "")]),
-  ])
-  with_tool(() => {
-    result = run_command("", input)
-    expect result.exit_code == 2 and result.stdout == ""
-    expect result.stderr.contains("feeders[1].timer")
-  })
-}
-
-const example: Str = embed "../examples/winter-evening.json"
-
-// Replaces the items of the study's list with this name, which has to end on a line of its own.
-fn with_list(study: Str, name: Str, items: [Str]) -> Text {
-  (before, some(rest)) = study.cut_text("\n  \"{name}\": [") else panic("no such list")
-  (_, some(after)) = rest.cut_text("\n  ]") else panic("the list doesn't end")
-  "{before}\n  \"{name}\": [{items.join(", ")}\n  ]{after}"
+  check_report(study, 0, report)
 }
 
 test "an outage that's longer than its rebound covers gets a note" with scenarios {
-  input = with_list(
-    example.replace(
-      ",\n        " + `{"outage_minutes": 270, "peak_factor": 2.3, "hold_minutes": 35}`,
-      "",
-    ),
-    "outages",
-    [`{"from": "2027-07-14 14:00", "until": "2027-07-14 18:30"}`],
-  )
+  var study = StudyJson { ..example(), outages: [outage("14:00", "18:30")] }
+  study.rebounds["homes"].growth.retain(point => point.outage_minutes != 270.0)
   report = """
     Switching timetable
     Time              Switch  Feeder        Load kVA  Oil °C  Winding °C  Minutes off  Extra minutes
@@ -736,27 +682,29 @@ test "an outage that's longer than its rebound covers gets a note" with scenario
     The surge may be too low: rebound "business" ends at 120 minutes, but is used for 285.
 
     """
-  check_report(input, 0, report)
+  check_report(study, 0, report)
 }
 
 // Shops is off for exactly its last point's 60 minutes. Flats is only past it by what's carried
 // over.
 test "the notes on rebounds come last, in the order that the feeders name them" with scenarios {
-  rebound = `{"growth": [{"outage_minutes": 60, "peak_factor": 2, "hold_minutes": 10}], `
-    + `"decay_minutes": 10}`
-  others = ["flats", "mill", "shops"].map(name => "\"{name}\": {rebound}, ").join("")
-  input = evening([
-    `"look_ahead_minutes": 120, "minutes_between_closings": 1`,
-    `"limit": {"winding_celsius": 140}`,
-    `"feeders": [{"name": "Shops", "rebound": "shops", "load_kva": [100]}`,
-    `{"name": "Mill", "rebound": "mill", "load_kva": [80]}`,
-    `{"name": "Flats", "rebound": "flats", "load_kva": [60], "timer": true}]`,
-    outages([
-      ("20:30", "21:30", `"Shops", "Mill"`),
-      ("17:00", "17:50", `"Flats"`),
-      ("18:10", "19:00", `"Flats"`),
-    ]),
-  ]).replace(`"rebounds": {`, `"rebounds": {` + others)
+  names: List<Text> = ["flats", "mill", "shops", "homes"]
+  study = StudyJson {
+    ..evening(),
+    minutes_between_closings: 1.0,
+    rebounds: Map.of(names, name => (name, rebound(outage_minutes: 60.0))),
+    feeders: [
+      feeder("Shops", 100.0, rebound: "shops"),
+      feeder("Mill", 80.0, rebound: "mill"),
+      timed(feeder("Flats", 60.0, rebound: "flats")),
+    ],
+    outages: [
+      outage("20:30", "21:30", ["Shops", "Mill"]),
+      outage("17:00", "17:50", ["Flats"]),
+      outage("18:10", "19:00", ["Flats"]),
+    ],
+  }
+
   report = """
     Switching timetable
     Time              Switch  Feeder  Load kVA  Oil °C  Winding °C  Minutes off  Extra minutes
@@ -793,20 +741,20 @@ test "the notes on rebounds come last, in the order that the feeders name them" 
     The surge may be too low: rebound "flats" ends at 60 minutes, but is used for 65.
 
     """
-  check_report(input, 0, report)
+  check_report(study, 0, report)
 }
 
-// The example's transformer at its rated load, with no outage and the air always the same.
-fn steady(air: Str, limit: Str) -> Text {
-  readings = ["14 12:00", "15 08:00"].map(at => "\{\"at\": \"2027-07-{at}\", \"celsius\": {air}}")
-  one_feeder = `{"name": "A", "rebound": "homes", "load_kva": [10000]}`
-  with_list(with_list(with_list(example, "air", readings), "outages", []), "feeders", [one_feeder])
-    .replace(`"winding_celsius": 120, "oil_celsius": 105,`, limit)
-    .replace(`"overloads": [{"kva": 15000, "minutes": 30}, {"kva": 18000, "minutes": 0}]`, "")
-}
-
+// At the rated load, the winding is at 42 + 52 + 26 = 120 °C.
 test "a winding that's exactly at its limit is warned of" with scenarios {
-  input = steady("42", `"winding_celsius": 120`).replace(`"k21": 2`, `"k21": 1.45`)
+  study = StudyJson {
+    ..example(),
+    transformer: TransformerJson { ..example().transformer, k21: 1.45 },
+    limit: limit(120.0),
+    air: [reading("2027-07-14 12:00", 42.0), reading("2027-07-15 08:00", 42.0)],
+    feeders: [feeder("A", 10000.0)],
+    outages: [],
+  }
+
   report = """
     Switching timetable
     No outage is scheduled.
@@ -831,12 +779,20 @@ test "a winding that's exactly at its limit is warned of" with scenarios {
     That's outside every look-ahead, and comes from feeders that are already on.
 
     """
-  check_report(input, 1, report)
+  check_report(study, 1, report)
 }
 
+// At the rated load, the oil is at 20.4 + 52.3 = 72.7 °C.
 test "oil that's exactly at its limit is warned of" with scenarios {
-  input = steady("20.4", `"winding_celsius": 120, "oil_celsius": 72.7`)
-    .replace(`"oil_rise": 52`, `"oil_rise": 52.3`)
+  study = StudyJson {
+    ..example(),
+    transformer: TransformerJson { ..example().transformer, oil_rise: 52.3 },
+    limit: limit(120.0, oil: 72.7),
+    air: [reading("2027-07-14 12:00", 20.4), reading("2027-07-15 08:00", 20.4)],
+    feeders: [feeder("A", 10000.0)],
+    outages: [],
+  }
+
   report = """
     Switching timetable
     No outage is scheduled.
@@ -861,19 +817,22 @@ test "oil that's exactly at its limit is warned of" with scenarios {
     That's outside every look-ahead, and comes from feeders that are already on.
 
     """
-  check_report(input, 1, report)
+  check_report(study, 1, report)
 }
 
 test "an overload names the timers that closed in its own minute" with scenarios {
-  input = with_timers(
-    with_list(example, "outages", [
-      `{"from": "2027-07-14 16:00", "until": "2027-07-14 18:30"`,
-      `"feeders": ["Extension 4", "Hillside", "Station Road", "Market"]}`,
-      `{"from": "2027-07-14 14:00", "until": "2027-07-14 15:00", "feeders": ["Hospital"]}`,
-      `{"from": "2027-07-14 18:00", "until": "2027-07-14 22:00", "feeders": ["Hospital"]}`,
-    ]),
-    ["Extension 4", "Hillside", "Station Road", "Market"],
-  ).replace(`"minutes": 30}, {"kva": 18000, `, "")
+  on_timers: List<Text> = ["Extension 4", "Hillside", "Station Road", "Market"]
+  study = StudyJson {
+    ..example(),
+    limit: limit(120.0, oil: 105.0, overloads: [(15_000.0, 0)]),
+    feeders: example().feeders.map(it => if on_timers.has(it.name) { timed(it) } else { it }),
+    outages: [
+      outage("16:00", "18:30", on_timers),
+      outage("14:00", "15:00", ["Hospital"]),
+      outage("18:00", "22:00", ["Hospital"]),
+    ],
+  }
+
   report = """
     Switching timetable
     Time              Switch  Feeder        Load kVA  Oil °C  Winding °C  Minutes off  Extra minutes
@@ -915,16 +874,19 @@ test "an overload names the timers that closed in its own minute" with scenarios
     The surge may be too low: rebound "business" ends at 120 minutes, but is used for 480.
 
     """
-  check_report(input, 1, report)
+  check_report(study, 1, report)
 }
 
 test "a warning names no timer if a reconnection came after it" with scenarios {
-  input = evening([
-    `"look_ahead_minutes": 1`,
-    `"limit": {"winding_celsius": 72, "overloads": [{"kva": 1300, "minutes": 5}]}`,
-    with_timers(feeders([("Flats", "400"), ("Clinic", "300")]), ["Flats"]),
-    outages([("17:00", "18:00", `"Flats"`), ("17:00", "18:01", `"Clinic"`)]),
-  ]).replace(`"outage_minutes": 60`, `"outage_minutes": 61`)
+  study = StudyJson {
+    ..evening(),
+    look_ahead_minutes: 1,
+    limit: limit(72.0, overloads: [(1300.0, 5)]),
+    rebounds: homes(rebound(outage_minutes: 61.0)),
+    feeders: [timed(feeder("Flats", 400.0)), essential(feeder("Clinic", 300.0))],
+    outages: [outage("17:00", "18:00", ["Flats"]), outage("17:00", "18:01", ["Clinic"])],
+  }
+
   report = """
     Switching timetable
     Time              Switch  Feeder  Load kVA  Oil °C  Winding °C  Minutes off  Extra minutes
@@ -955,28 +917,20 @@ test "a warning names no timer if a reconnection came after it" with scenarios {
     WARNING: this timetable first breaks an overload limit (1300 kVA, 5 min) at 2027-07-14 18:06.
 
     """
-  check_report(input, 1, report)
-}
-
-test "a mistake in a rebound is refused by the rebound's name" with scenarios {
-  input = example.replace(`"decay_minutes": 15`, `"decay_minutes": 0`)
-  with_tool(() => {
-    expect run_command("", input) == refused(`"rebounds.business.decay_minutes": must be above 0`)
-  })
+  check_report(study, 1, report)
 }
 
 test "24:00 is the next day's midnight, in an outage and in the air" with scenarios {
-  input = evening([
-    `"look_ahead_minutes": 120`,
-    `"limit": {"winding_celsius": 140}`,
-    feeders([("Flats", "400")]),
-    `"outages": [{"from": "2027-12-31 22:00", "until": "2027-12-31 24:00"}]`,
-  ])
-    .replace(`"from": "2027-07-14 16:00"`, `"from": "2027-12-31 20:00"`)
-    .replace("2027-07-14 23:00", "2028-01-01 04:00")
-    .replace("2027-07-14 16:00", "2027-12-30 24:00")
-    .replace(`2027-07-15 03:00", "celsius": 15`, `2028-01-01 24:00", "celsius": 27`)
-    .replace(`"outage_minutes": 60`, `"outage_minutes": 120`)
+  study = StudyJson {
+    ..evening(),
+    from: "2027-12-31 20:00",
+    until: "2028-01-01 04:00",
+    air: [reading("2027-12-30 24:00", 15.0), reading("2028-01-01 24:00", 27.0)],
+    rebounds: homes(rebound(outage_minutes: 120.0)),
+    feeders: [feeder("Flats", 400.0)],
+    outages: [OutageJson { from: "2027-12-31 22:00", until: "2027-12-31 24:00" }],
+  }
+
   report = """
     Switching timetable
     Time              Switch  Feeder  Load kVA  Oil °C  Winding °C  Minutes off  Extra minutes
@@ -1002,5 +956,5 @@ test "24:00 is the next day's midnight, in an outage and in the air" with scenar
     This timetable stays under the limit (winding 140 °C).
 
     """
-  check_report(input, 0, report)
+  check_report(study, 0, report)
 }
