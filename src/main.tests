@@ -169,6 +169,27 @@ test "a timer that isn't true or false is refused" with scenarios {
   check_refusal(study, "feeders[1].timer")
 }
 
+test "names that differ only in spacing and in how an accent was typed are refused" with scenarios {
+  study = StudyJson {
+    ..evening(),
+    feeders: [feeder("Caf\u{e9} Row", 400.0), feeder("Cafe\u{301}  Row", 300.0)],
+  }
+
+  check_refusal(study, "feeders[1].name")
+}
+
+test "air that stops a minute short of the last look-ahead is refused" with scenarios {
+  var study = example()
+  study.air[4].at = "2027-07-15 07:59"
+  check_refusal(study, "240 minutes after 2027-07-15 04:00")
+}
+
+test "a rating in MVA is refused, with a hint about the units" with scenarios {
+  var study = example()
+  study.transformer.rated_kva = 10.0
+  check_refusal(study, "check the units")
+}
+
 test "a mistake in a rebound is refused by the rebound's name" with scenarios {
   var study = example()
   study.rebounds["business"].decay_minutes = 0.0

@@ -43,6 +43,46 @@ test "a timer goes ahead of an essential feeder, which waits for heat" with scen
   check_report(study, 0, report)
 }
 
+test "an essential feeder waits for a timer that isn't due yet" with scenarios {
+  study = StudyJson {
+    ..evening(),
+    limit: limit(72.0),
+    feeders: [essential(feeder("Clinic", 300.0)), timed(feeder("Flats", 400.0))],
+    outages: [outage("17:00", "19:00", ["Clinic"]), outage("17:00", "19:05", ["Flats"])],
+  }
+
+  report = """
+    Switching timetable
+    Time              Switch  Feeder  Load kVA  Oil °C  Winding °C  Minutes off  Extra minutes
+    2027-07-14 17:00  off     Clinic         0    47.8        64.1
+    2027-07-14 17:00  off     Flats          0    47.8        64.1
+    2027-07-14 19:05  timer   Flats        800    32.6        27.7          125              0
+    2027-07-14 19:22  on      Clinic      1198    35.3        48.8          142             22
+
+    Extra outage
+    Feeder  Essential  Extra minutes  For load  For heat  For switching
+    Clinic  yes                   22         0        22              0
+    Flats   no                     0         0         0              0
+
+    Heat and aging
+                                      This timetable       All at once
+    Peak winding °C                             71.8              75.4
+      reached at                    2027-07-14 19:44  2027-07-14 19:28
+    Peak oil °C                                 47.8              47.8
+      reached at                    2027-07-14 16:00  2027-07-14 16:00
+    Minutes at or over the limit                   0                26
+    Insulation life used, hours                 0.11              0.13
+    Peak load kVA                               1198              1400
+      reached at                    2027-07-14 19:22  2027-07-14 19:05
+    Minutes past an overload limit                 0                 0
+
+    This timetable stays under the limit (winding 72 °C).
+    The surge may be too low: rebound "homes" ends at 60 minutes, but is used for 142.
+
+    """
+  check_report(study, 0, report)
+}
+
 test "timers close after the cuts and before the reconnections, and outside the gap"
     with scenarios {
   study = StudyJson {

@@ -1,7 +1,10 @@
 // Whole reports in which a feeder waits: for heat, for load or for switching.
 import server/scenarios
 import ../main { check_report }
-import ../study_json { StudyJson, essential, evening, feeder, limit, outage }
+import ../study_json {
+  FeederJson, StudyJson, TransformerJson, essential, evening, feeder, homes, limit, outage, reading,
+  rebound,
+}
 
 test "with no gap and no overload limit, a wait is for heat" with scenarios {
   study = StudyJson { ..evening(), limit: limit(72.0) }
@@ -33,6 +36,57 @@ test "with no gap and no overload limit, a wait is for heat" with scenarios {
 
     This timetable stays under the limit (winding 72 °C).
     The surge may be too low: rebound "homes" ends at 60 minutes, but is used for 138.
+
+    """
+  check_report(study, 0, report)
+}
+
+test "the oil's limit holds a feeder back, with the usual look-ahead and upgraded paper"
+    with scenarios {
+  flats = FeederJson {
+    ..feeder("Flats", 0.0),
+    load_kva: [300.0, 200.0, 350.0, 500.0, 450.0, 400.0],
+  }
+
+  study = StudyJson {
+    ..evening(),
+    until: "2027-07-15 02:00",
+    look_ahead_minutes: none,
+    transformer: TransformerJson { ..evening().transformer, paper: "upgraded" },
+    limit: limit(140.0, oil: 58.0),
+    air: [reading("2027-07-14 16:00", 12.0), reading("2027-07-15 08:00", 18.0)],
+    rebounds: homes(rebound(outage_minutes: 120.0, peak_factor: 2.4, hold_minutes: 30.0)),
+    feeders: [flats, feeder("Shops", 350.0)],
+    outages: [outage("16:00", "18:00")],
+  }
+
+  report = """
+    Switching timetable
+    Time              Switch  Feeder  Load kVA  Oil °C  Winding °C  Minutes off  Extra minutes
+    2027-07-14 16:00  off     Flats          0    50.7        70.1
+    2027-07-14 16:00  off     Shops          0    50.7        70.1
+    2027-07-14 18:00  on      Flats       1020    32.1        26.0          120              0
+    2027-07-14 18:27  on      Shops       1846    39.7        68.1          147             27
+
+    Extra outage
+    Feeder  Essential  Extra minutes  For load  For heat  For switching
+    Flats   no                     0         0         0              0
+    Shops   no                    27         0        27              0
+
+    Heat and aging
+                                      This timetable       All at once
+    Peak winding °C                            110.7             133.7
+      reached at                    2027-07-14 18:58  2027-07-14 18:34
+    Peak oil °C                                 57.8              63.6
+      reached at                    2027-07-14 19:11  2027-07-14 18:47
+    Minutes at or over the limit                   0                81
+    Insulation life used, hours                 0.58              3.01
+    Peak load kVA                               1846              1860
+      reached at                    2027-07-14 18:27  2027-07-14 18:00
+    Minutes past an overload limit                 0                 0
+
+    This timetable stays under the limit (winding 140 °C, oil 58 °C).
+    The surge may be too low: rebound "homes" ends at 120 minutes, but is used for 147.
 
     """
   check_report(study, 0, report)
@@ -171,6 +225,54 @@ test "a gap spaces the reconnections, but not the cuts" with scenarios {
     This timetable stays under the limit (winding 140 °C).
     A look-ahead counted on a later cut. If a cut is late or canceled, plan again.
     The surge may be too low: rebound "homes" ends at 60 minutes, but is used for 130.
+
+    """
+  check_report(study, 0, report)
+}
+
+test "a feeder that's still waiting at its next outage has been off since the first"
+    with scenarios {
+  study = StudyJson {
+    ..evening(),
+    minutes_between_closings: 10.0,
+    rebounds: homes(rebound(outage_minutes: 240.0)),
+    feeders: [feeder("Shops", 100.0), feeder("Flats", 200.0), feeder("Mill", 150.0)],
+    outages: [
+      outage("17:00", "18:00", ["Flats", "Mill"]),
+      outage("18:05", "19:00", ["Mill"]),
+      outage("17:30", "19:00", ["Shops"]),
+    ],
+  }
+
+  report = """
+    Switching timetable
+    Time              Switch  Feeder  Load kVA  Oil °C  Winding °C  Minutes off  Extra minutes
+    2027-07-14 17:00  off     Flats        100    35.7        44.9
+    2027-07-14 17:00  off     Mill         100    35.7        44.9
+    2027-07-14 17:30  off     Shops          0    33.4        32.3
+    2027-07-14 18:00  on      Flats        250    31.5        27.4           60              0
+    2027-07-14 19:00  on      Mill         425    30.1        31.8          120              5
+    2027-07-14 19:10  on      Shops        537    30.5        35.9          100             10
+
+    Extra outage
+    Feeder  Essential  Extra minutes  For load  For heat  For switching
+    Shops   no                    10         0         0             10
+    Flats   no                     0         0         0              0
+    Mill    no                     5         0         0              5
+
+    Heat and aging
+                                      This timetable       All at once
+    Peak winding °C                             44.9              44.9
+      reached at                    2027-07-14 16:00  2027-07-14 16:00
+    Peak oil °C                                 35.7              35.7
+      reached at                    2027-07-14 16:00  2027-07-14 16:00
+    Minutes at or over the limit                   0                 0
+    Insulation life used, hours                 0.01              0.01
+    Peak load kVA                                537               551
+      reached at                    2027-07-14 19:10  2027-07-14 19:00
+    Minutes past an overload limit                 0                 0
+
+    This timetable stays under the limit (winding 140 °C).
 
     """
   check_report(study, 0, report)

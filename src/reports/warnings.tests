@@ -82,6 +82,45 @@ test "oil that's exactly at its limit is warned of" with scenarios {
   check_report(study, 1, report)
 }
 
+test "heat at the study's very start is warned of, but counts as no minute" with scenarios {
+  study = StudyJson {
+    ..evening(),
+    limit: limit(92.5),
+    rebounds: homes(rebound(outage_minutes: 240.0, peak_factor: 1.0, hold_minutes: 0.0)),
+    feeders: [feeder("Café Row", 400.0), feeder("Works", 600.0)],
+    outages: [outage("16:00", "20:00", ["Works"])],
+  }
+
+  report = """
+    Switching timetable
+    Time              Switch  Feeder  Load kVA  Oil °C  Winding °C  Minutes off  Extra minutes
+    2027-07-14 16:00  off     Works        400    67.0        93.0
+    2027-07-14 20:00  on      Works       1000    37.1        43.2          240              0
+
+    Extra outage
+    Feeder    Essential  Extra minutes  For load  For heat  For switching
+    Café Row  no                     0         0         0              0
+    Works     no                     0         0         0              0
+
+    Heat and aging
+                                      This timetable       All at once
+    Peak winding °C                             93.0              93.0
+      reached at                    2027-07-14 16:00  2027-07-14 16:00
+    Peak oil °C                                 67.0              67.0
+      reached at                    2027-07-14 16:00  2027-07-14 16:00
+    Minutes at or over the limit                   0                 0
+    Insulation life used, hours                 0.79              0.79
+    Peak load kVA                               1000              1000
+      reached at                    2027-07-14 20:00  2027-07-14 20:00
+    Minutes past an overload limit                 0                 0
+
+    WARNING: this timetable first reaches the limit (winding 92.5 °C) at 2027-07-14 16:00.
+    That's outside every look-ahead, and comes from feeders that are already on.
+
+    """
+  check_report(study, 1, report)
+}
+
 test "an overload that no reconnection caused is warned of" with scenarios {
   works = FeederJson {
     ..feeder("Works", 0.0),
@@ -121,6 +160,49 @@ test "an overload that no reconnection caused is warned of" with scenarios {
     This timetable stays under the limit (winding 140 °C).
     WARNING: this timetable first breaks an overload limit (903 kVA, 10 min) at 2027-07-14 20:53.
     WARNING: Farms is still off when the study ends, at 2027-07-14 23:00.
+
+    """
+  check_report(study, 1, report)
+}
+
+test "a feeder that only fits just before its next cut is left off after that" with scenarios {
+  study = StudyJson {
+    ..evening(),
+    limit: limit(84.0),
+    feeders: [feeder("Flats", 80.0), essential(feeder("Pumps", 820.0))],
+    outages: [outage("16:00", "18:00"), outage("19:00", "19:30", ["Pumps"])],
+  }
+
+  report = """
+    Switching timetable
+    Time              Switch  Feeder  Load kVA  Oil °C  Winding °C  Minutes off  Extra minutes
+    2027-07-14 16:00  off     Flats          0    60.1        82.7
+    2027-07-14 16:00  off     Pumps          0    60.1        82.7
+    2027-07-14 18:00  on      Flats        160    36.8        29.7          120              0
+    2027-07-14 18:48  on      Pumps       1721    33.1        30.2          168             48
+    2027-07-14 19:00  off     Pumps         80    43.4        81.6
+
+    Extra outage
+    Feeder  Essential  Extra minutes  For load  For heat  For switching
+    Flats   no                     0         0         0              0
+    Pumps   yes                  258         0       258              0
+
+    Heat and aging
+                                      This timetable       All at once
+    Peak winding °C                             82.7              98.9
+      reached at                    2027-07-14 16:00  2027-07-14 18:25
+    Peak oil °C                                 60.1              60.1
+      reached at                    2027-07-14 16:00  2027-07-14 16:00
+    Minutes at or over the limit                   0                50
+    Insulation life used, hours                 0.03              1.18
+    Peak load kVA                               1721              1800
+      reached at                    2027-07-14 18:48  2027-07-14 18:00
+    Minutes past an overload limit                 0                 0
+
+    This timetable stays under the limit (winding 84 °C).
+    WARNING: Pumps is still off when the study ends, at 2027-07-14 23:00.
+    A look-ahead counted on a later cut. If a cut is late or canceled, plan again.
+    The surge may be too low: rebound "homes" ends at 60 minutes, but is used for 168.
 
     """
   check_report(study, 1, report)
