@@ -34,6 +34,7 @@ pub data Outcome {
   breaches: List<Breach>,             // in order of time
   interruptions: List<Interruption>,  // in the order of the closings, then any still off
   delays: List<Delay>,                // for each feeder
+  looked_ahead_to_a_cut: Bool,        // so the timetable counts on that cut being on time
   ends_too_soon: Bool,                // to show all that its closings do
   overruns: List<Overrun>,
 }
@@ -128,6 +129,7 @@ pub fn Outcome.of(station: Substation) -> Outcome {
     fail Overflow {}
   }
 
+  interruptions = interruptions_of(station)
   Outcome {
     heats,
     loads: station.kva[..station.now],
@@ -137,8 +139,9 @@ pub fn Outcome.of(station: Substation) -> Outcome {
     life_used_minutes,
     overheated_at: overheated_at(study, heats),
     breaches: breaches(study.overloads, station.kva, station.now),
-    interruptions: interruptions(station),
+    interruptions,
     delays: station.delays,
+    looked_ahead_to_a_cut: looked_ahead_to_a_cut(study, interruptions),
     ends_too_soon: station.is_recovering(),
     overruns: overruns(station),
   }
@@ -279,7 +282,7 @@ spec fn covers_each_minute_off(station: Substation, all: [Interruption]) -> Bool
   }
 }
 
-fn interruptions(station: Substation) -> List<Interruption> {
+fn interruptions_of(station: Substation) -> List<Interruption> {
   claim every it in result { is_counted_exactly(station, it) }
   claim lists_the_timetable(station, result)
   claim covers_each_minute_off(station, result)
@@ -317,6 +320,20 @@ fn unended(station: Substation, feeder: Size, off_at: Size) -> Interruption {
   Interruption { feeder, off_at, on_at: none, extra_minutes, by_timer: false }
 }
 
+// True if a feeder is cut within the look-ahead of some reconnection. A timer has no look-ahead.
+fn looked_ahead_to_a_cut(study: Study, interruptions: [Interruption]) -> Bool {
+  cuts = interruptions.map(it => it.off_at).sorted()
+  interruptions.any(it => {
+    not it.by_timer
+      and it.on_at is some(on_at)
+      and cuts.get(cuts.partition_point(cut => cut < on_at)) is some(next_cut)
+      and next_cut < on_at + study.look_ahead
+  })
+}
+
+// A minute is at or over the limit by the temperature that it ends with, and none ends at time 0.
+pub fn Outcome.hot_minutes(self) -> Int { @overheated_at.count(time => time > 0) }
+
 pub fn Outcome.extra_minutes(self, feeder: Size) -> Int {
   @interruptions.filter(it => it.feeder == feeder).sum(it => it.extra_minutes)
 }
@@ -337,7 +354,7 @@ spec fn is_last_closing_by_timer(all: [Interruption], at: Size, end: Int) -> Boo
 
 // If the last closing before `end` is a timer's, returns its time. Within a minute, the timers
 // close before the operator's reconnections.
-pub fn Outcome.last_closing_if_timer(self, end: Int) -> Size? {
+fn Outcome.last_closing_if_timer(self, end: Int) -> Size? {
   claim if result is some(at) { is_last_closing_by_timer(@interruptions, at, end) }
   claim every at: Size {
     if is_last_closing_by_timer(@interruptions, at, end) { result == some(at) }
@@ -345,6 +362,15 @@ pub fn Outcome.last_closing_if_timer(self, end: Int) -> Size? {
 
   last = try @interruptions.filter_map(it => it.on_at).filter(on_at => on_at < end).max()
   if @interruptions.any(it => it.on_at == some(last) and not it.by_timer) { none } else { last }
+}
+
+// The timer that the heat at `time` follows. A closing at that very time hasn't added any heat yet.
+pub fn Outcome.timer_before_heat(self, time: Size) -> Size? { @last_closing_if_timer(end: time) }
+
+// The timer that the load in `minute` follows. A closing in that very minute is already part of its
+// load, so the search ends a minute later than for heat.
+pub fn Outcome.timer_before_load(self, minute: Size) -> Size? {
+  @last_closing_if_timer(end: minute + 1)
 }
 
 // True if the transformer keeps to all of its limits, and every feeder is back by the end.

@@ -112,7 +112,7 @@ fn measure(study: Study, outcome: Outcome) -> List<Text> {
     "{study.start.plus(outcome.winding_peak.minute)}",
     degrees(outcome.oil_peak.value),
     "{study.start.plus(outcome.oil_peak.minute)}",
-    "{outcome.overheated_at.count(minute => minute > 0)}",  // by the time that each minute ends
+    "{outcome.hot_minutes()}",
     (outcome.life_used_minutes / 60.0).to_fixed(2),
     whole_kva(outcome.load_peak.value),
     "{study.start.plus(outcome.load_peak.minute)}",
@@ -137,8 +137,7 @@ fn verdict(study: Study, staged: Outcome, at_once: Outcome) -> Text {
   if study.limit.oil is some(oil) { limit.add(", oil {oil} °C") }
 
   var text = if staged.overheated_at.first() is some(minute) {
-    // A closing at this very time hasn't added any heat yet.
-    cause = line_on_timer(study, staged, end: minute)
+    cause = line_on_timer(study, staged.timer_before_heat(minute))
       else "That's outside every look-ahead, and comes from feeders that are already on.\n"
     "WARNING: this timetable first reaches the limit ({limit}) at {study.start.plus(minute)}.\n"
       + cause
@@ -150,7 +149,9 @@ fn verdict(study: Study, staged: Outcome, at_once: Outcome) -> Text {
     broken = study.overloads[breach.limit]
     text.add("WARNING: this timetable first breaks an overload limit ")
     text.add("({broken.kva} kVA, {broken.minutes} min) at {study.start.plus(breach.minute)}.\n")
-    if line_on_timer(study, staged, end: breach.minute + 1) is some(line) { text.add(line) }
+    if line_on_timer(study, staged.timer_before_load(breach.minute)) is some(line) {
+      text.add(line)
+    }
   } else if not study.overloads.is_empty() {
     text.add("This timetable keeps to its overload limits.\n")
   }
@@ -161,7 +162,7 @@ fn verdict(study: Study, staged: Outcome, at_once: Outcome) -> Text {
     text.add("at {study.start.plus(study.minutes)}.\n")
   }
 
-  if looked_ahead_to_a_cut(study, staged) {
+  if staged.looked_ahead_to_a_cut {
     text.add("A look-ahead counted on a later cut. If a cut is late or canceled, plan again.\n")
   }
 
@@ -180,18 +181,9 @@ fn note_on(it: Overrun) -> Text {
     + "but is used for {it.used_for}.\n"
 }
 
-// A warning's second line, if the last closing before `end` is a timer's.
-fn line_on_timer(study: Study, staged: Outcome, end: Int) -> Text? {
-  closed_at = try staged.last_closing_if_timer(end)
-  "That follows a timer's closing at {study.start.plus(closed_at)}.\n"
-}
-
-fn looked_ahead_to_a_cut(study: Study, staged: Outcome) -> Bool {
-  cuts = staged.interruptions.map(it => it.off_at).sorted()
-  staged.interruptions.filter(it => not it.by_timer).filter_map(it => it.on_at).any(on_at => {
-    next_cut = cuts.get(cuts.partition_point(cut => cut < on_at)) else return false
-    next_cut < on_at + study.look_ahead
-  })
+// A warning's second line, if the last closing before it is a timer's.
+fn line_on_timer(study: Study, closed_at: Size?) -> Text? {
+  "That follows a timer's closing at {study.start.plus(try closed_at)}.\n"
 }
 
 // This rounds down, so that a temperature that's just under the limit isn't shown as the limit.
