@@ -9,7 +9,7 @@ import ./thermal { is_under }
 
 pub fn render(study: Study, staged: Outcome, at_once: Outcome) -> Text {
   claim if not staged.is_sound() { result.contains("WARNING") }
-  claim every it in staged.overruns { result.contains(note_on(it)) }
+  claim every it in staged.overruns { result.contains(short_rebound_note(it)) }
 
   [
     "Switching timetable\n{timetable(study, staged)}",
@@ -93,97 +93,102 @@ fn extra_outage(study: Study, staged: Outcome) -> Text {
   unicode.format_table(rows, [:left, :left, :right, :right, :right, :right])
 }
 
-const measures = [
-  "Peak winding °C",
-  "  reached at",
-  "Peak oil °C",
-  "  reached at",
-  "Minutes at or over the limit",
-  "Insulation life used, hours",
-  "Peak load kVA",
-  "  reached at",
-  "Minutes past an overload limit",
-]
+// The comparison's rows, in their order.
+table Measure        | label: Str {
+  winding_peak       | "Peak winding °C"
+  winding_peak_time  | "  reached at"
+  oil_peak           | "Peak oil °C"
+  oil_peak_time      | "  reached at"
+  hot_minutes        | "Minutes at or over the limit"
+  life_used          | "Insulation life used, hours"
+  load_peak          | "Peak load kVA"
+  load_peak_time     | "  reached at"
+  overloaded_minutes | "Minutes past an overload limit"
+}
 
-// Returns a cell for each of `measures`.
-fn measure(study: Study, outcome: Outcome) -> List<Text> {
-  [
-    degrees(outcome.winding_peak.value),
-    "{study.start.plus(outcome.winding_peak.minute)}",
-    degrees(outcome.oil_peak.value),
-    "{study.start.plus(outcome.oil_peak.minute)}",
-    "{outcome.hot_minutes()}",
-    (outcome.life_used_minutes / 60.0).to_fixed(2),
-    whole_kva(outcome.load_peak.value),
-    "{study.start.plus(outcome.load_peak.minute)}",
-    "{outcome.breaches.size}",
-  ]
+fn Measure.cell(self, study: Study, outcome: Outcome) -> Text {
+  match self {
+    :winding_peak => degrees(outcome.winding_peak.value)
+    :winding_peak_time => "{study.start.plus(outcome.winding_peak.minute)}"
+    :oil_peak => degrees(outcome.oil_peak.value)
+    :oil_peak_time => "{study.start.plus(outcome.oil_peak.minute)}"
+    :hot_minutes => "{outcome.hot_minutes()}"
+    :life_used => (outcome.life_used_minutes / 60.0).to_fixed(2)
+    :load_peak => whole_kva(outcome.load_peak.value)
+    :load_peak_time => "{study.start.plus(outcome.load_peak.minute)}"
+    :overloaded_minutes => "{outcome.breaches.size}"
+  }
 }
 
 fn comparison(study: Study, staged: Outcome, at_once: Outcome) -> Text {
-  staged_cells = measure(study, staged)
-  at_once_cells = measure(study, at_once)
   var rows: List<List<Text>> = [["", "This timetable", "All at once"]]
-  for row, label in measures { rows.push([label, staged_cells[row], at_once_cells[row]]) }
+  for measure in Measure.all {
+    rows.push([measure.label, measure.cell(study, staged), measure.cell(study, at_once)])
+  }
+
   unicode.format_table(rows, [:left, :right, :right])
 }
 
+// The report's last lines: how the timetable stands against each limit, and then the notes.
 fn verdict(study: Study, staged: Outcome, at_once: Outcome) -> Text {
   claim result.starts_with("WARNING: this timetable") == not staged.overheated_at.is_empty()
   claim if not staged.is_sound() { result.contains("WARNING") }
-  claim every it in staged.overruns { result.contains(note_on(it)) }
+  claim every it in staged.overruns { result.contains(short_rebound_note(it)) }
 
-  var limit = "winding {study.limit.winding} °C"
-  if study.limit.oil is some(oil) { limit.add(", oil {oil} °C") }
-
-  var text = if staged.overheated_at.first() is some(minute) {
-    cause = line_on_timer(study, staged.timer_before_heat(minute))
-      else "That's outside every look-ahead, and comes from feeders that are already on.\n"
-    "WARNING: this timetable first reaches the limit ({limit}) at {study.start.plus(minute)}.\n"
-      + cause
-  } else {
-    "This timetable stays under the limit ({limit}).\n"
-  }
-
-  if staged.breaches.first() is some(breach) {
-    broken = study.overloads[breach.limit]
-    text.add("WARNING: this timetable first breaks an overload limit ")
-    text.add("({broken.kva} kVA, {broken.minutes} min) at {study.start.plus(breach.minute)}.\n")
-    if line_on_timer(study, staged.timer_before_load(breach.minute)) is some(line) {
-      text.add(line)
-    }
-  } else if not study.overloads.is_empty() {
-    text.add("This timetable keeps to its overload limits.\n")
-  }
-
-  for interruption in staged.still_off() {
-    name = printf.replace_control_chars(study.feeders[interruption.feeder].name)
-    text.add("WARNING: {name} is still off when the study ends, ")
-    text.add("at {study.start.plus(study.minutes)}.\n")
-  }
-
-  if staged.looked_ahead_to_a_cut {
-    text.add("A look-ahead counted on a later cut. If a cut is late or canceled, plan again.\n")
-  }
-
-  if staged.ends_too_soon or at_once.ends_too_soon {
-    text.add("The study ends too soon, so the peaks and aging may miss some surge.\n")
-  }
-
-  for it in staged.overruns { text.add(note_on(it)) }
-
+  var text = heat_verdict(study, staged) + overload_verdict(study, staged)
+  for it in staged.still_off() { text.add(still_off_warning(study, it.feeder)) }
+  if staged.looked_ahead_to_a_cut { text.add(later_cut_note) }
+  if staged.ends_too_soon or at_once.ends_too_soon { text.add(early_end_note) }
+  for it in staged.overruns { text.add(short_rebound_note(it)) }
   text
 }
 
-fn note_on(it: Overrun) -> Text {
-  name = printf.replace_control_chars(it.rebound_name)
-  "The surge may be too low: rebound \"{name}\" ends at {it.ends_at} minutes, "
-    + "but is used for {it.used_for}.\n"
+fn heat_verdict(study: Study, staged: Outcome) -> Text {
+  var limit = "winding {study.limit.winding} °C"
+  if study.limit.oil is some(oil) { limit.add(", oil {oil} °C") }
+
+  time =
+    staged.overheated_at.first() else return "This timetable stays under the limit ({limit}).\n"
+  cause = timer_line(study, staged.timer_before_heat(time))
+    else "That's outside every look-ahead, and comes from feeders that are already on.\n"
+  "WARNING: this timetable first reaches the limit ({limit}) at {study.start.plus(time)}.\n" + cause
+}
+
+fn overload_verdict(study: Study, staged: Outcome) -> Text {
+  breach = staged.breaches.first() else {
+    return if study.overloads.is_empty() {
+      ""
+    } else {
+      "This timetable keeps to its overload limits.\n"
+    }
+  }
+
+  broken = study.overloads[breach.limit]
+  cause = timer_line(study, staged.timer_before_load(breach.minute)) else ""
+  "WARNING: this timetable first breaks an overload limit "
+    + "({broken.kva} kVA, {broken.minutes} min) at {study.start.plus(breach.minute)}.\n"
+    + cause
 }
 
 // A warning's second line, if the last closing before it is a timer's.
-fn line_on_timer(study: Study, closed_at: Size?) -> Text? {
+fn timer_line(study: Study, closed_at: Size?) -> Text? {
   "That follows a timer's closing at {study.start.plus(try closed_at)}.\n"
+}
+
+fn still_off_warning(study: Study, feeder: Size) -> Text {
+  name = printf.replace_control_chars(study.feeders[feeder].name)
+  "WARNING: {name} is still off when the study ends, at {study.start.plus(study.minutes)}.\n"
+}
+
+const later_cut_note =
+  "A look-ahead counted on a later cut. If a cut is late or canceled, plan again.\n"
+
+const early_end_note = "The study ends too soon, so the peaks and aging may miss some surge.\n"
+
+fn short_rebound_note(it: Overrun) -> Text {
+  name = printf.replace_control_chars(it.rebound_name)
+  "The surge may be too low: rebound \"{name}\" ends at {it.ends_at} minutes, "
+    + "but is used for {it.used_for}.\n"
 }
 
 // This rounds down, so that a temperature that's just under the limit isn't shown as the limit.
