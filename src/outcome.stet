@@ -3,7 +3,7 @@ part proofs/outcome
 
 import ./delay { Delay }
 import ./overload { Overload, are_runs, breaks, breaks_any, count_minute, reaches }
-import ./overrun { Overrun, are_longest_overruns, overruns }
+import ./short_rebound { ShortRebound, are_all_short_rebounds, short_rebounds }
 import ./study { Study }
 import ./substation { Substation, heat_at }
 import ./thermal { Heat }
@@ -36,7 +36,7 @@ pub data Outcome {
   delays: List<Delay>,                // for each feeder
   looked_ahead_to_a_cut: Bool,        // so the timetable counts on that cut being on time
   ends_too_soon: Bool,                // to show all that its closings do
-  overruns: List<Overrun>,
+  short_rebounds: List<ShortRebound>,
 }
 
 // A temperature or the aging was too large to hold, which no real transformer comes near.
@@ -70,7 +70,7 @@ pub fn Outcome.of(station: Substation) -> Outcome {
     every it in result.interruptions { is_counted_exactly(station, it) }
   }
 
-  claim if succeeds { are_longest_overruns(result.overruns, station) }
+  claim if succeeds { are_all_short_rebounds(result.short_rebounds, station) }
   claim if succeeds { lists_the_timetable(station, result.interruptions) }
   claim if succeeds { covers_each_minute_off(station, result.interruptions) }
 
@@ -143,7 +143,7 @@ pub fn Outcome.of(station: Substation) -> Outcome {
     delays: station.delays,
     looked_ahead_to_a_cut: looked_ahead_to_a_cut(study, interruptions),
     ends_too_soon: station.is_recovering(),
-    overruns: overruns(station),
+    short_rebounds: short_rebounds(station),
   }
 }
 

@@ -3,13 +3,13 @@ import printf
 import unicode
 import ./outcome { Interruption, Outcome }
 import ./overload { reaches }
-import ./overrun { Overrun }
+import ./short_rebound { ShortRebound }
 import ./study { Study }
 import ./thermal { is_under }
 
 pub fn render(study: Study, staged: Outcome, at_once: Outcome) -> Text {
   claim if not staged.is_sound() { result.contains("WARNING") }
-  claim every it in staged.overruns { result.contains(short_rebound_note(it)) }
+  claim every it in staged.short_rebounds { result.contains(short_rebound_note(it)) }
 
   [
     "Switching timetable\n{timetable(study, staged)}",
@@ -133,13 +133,13 @@ fn comparison(study: Study, staged: Outcome, at_once: Outcome) -> Text {
 fn verdict(study: Study, staged: Outcome, at_once: Outcome) -> Text {
   claim result.starts_with("WARNING: this timetable") == not staged.overheated_at.is_empty()
   claim if not staged.is_sound() { result.contains("WARNING") }
-  claim every it in staged.overruns { result.contains(short_rebound_note(it)) }
+  claim every it in staged.short_rebounds { result.contains(short_rebound_note(it)) }
 
   var text = heat_verdict(study, staged) + overload_verdict(study, staged)
   for it in staged.still_off() { text.add(still_off_warning(study, it.feeder)) }
   if staged.looked_ahead_to_a_cut { text.add(later_cut_note) }
   if staged.ends_too_soon or at_once.ends_too_soon { text.add(early_end_note) }
-  for it in staged.overruns { text.add(short_rebound_note(it)) }
+  for it in staged.short_rebounds { text.add(short_rebound_note(it)) }
   text
 }
 
@@ -185,7 +185,7 @@ const later_cut_note =
 
 const early_end_note = "The study ends too soon, so the peaks and aging may miss some surge.\n"
 
-fn short_rebound_note(it: Overrun) -> Text {
+fn short_rebound_note(it: ShortRebound) -> Text {
   name = printf.replace_control_chars(it.rebound_name)
   "The surge may be too low: rebound \"{name}\" ends at {it.ends_at} minutes, "
     + "but is used for {it.used_for}.\n"

@@ -187,7 +187,7 @@ test "a timer doesn't change when a study ends too soon" {
 }
 
 // The notes on rebounds, without their first words.
-fn overrun_notes(feeders: [Feeder]) -> List<Text> {
+fn short_rebound_notes(feeders: [Feeder]) -> List<Text> {
   report_for(feeders).lines().filter_map(line => {
     "{try line.strip_prefix("The surge may be too low: rebound ")}"
   })
@@ -202,19 +202,19 @@ fn ending_after(outage_minutes: F64, rebound_name: Str, ordinary: Feeder) -> Fee
 test "a rebound's last point is compared with whole minutes, and needn't be whole itself" {
   // About 0.6 minutes are carried over into the second outage.
   cut_twice = feeder("A", 10.0, [(0, 10), (43, 133)])
-  expect overrun_notes([ending_after(each(90.0, 90.25), "r", cut_twice)]) == []
-  expect overrun_notes([ending_after(89.5, "r", cut_twice)])
+  expect short_rebound_notes([ending_after(each(90.0, 90.25), "r", cut_twice)]) == []
+  expect short_rebound_notes([ending_after(89.5, "r", cut_twice)])
     == [`"r" ends at 89.5 minutes, but is used for 90.`]
 }
 
 // The first surge holds for 45 * 52 / 90 = 26 minutes, which the arithmetic makes a hair less.
 test "an outage that's carried over whole on paper counts whole" {
-  expect overrun_notes([ending_after(90.0, "r", feeder("A", 10.0, [(0, 52), (78, 117)]))])
+  expect short_rebound_notes([ending_after(90.0, "r", feeder("A", 10.0, [(0, 52), (78, 117)]))])
     == [`"r" ends at 90 minutes, but is used for 91.`]
 }
 
 test "a feeder that's never cut still gives its rebound's note its place" {
-  expect overrun_notes([
+  expect short_rebound_notes([
     ending_after(5.0, "z", feeder("A", 10.0, [])),
     ending_after(5.0, "a\nb", feeder("B", 10.0, [(0, 20)])),
     ending_after(5.0, "z", feeder("C", 10.0, [(0, 40), (400, 410)])),
@@ -226,7 +226,7 @@ test "a feeder that's never cut still gives its rebound's note its place" {
 }
 
 test "a feeder that's never closed has no surge to note, though all at once closes it" {
-  expect overrun_notes([feeder("A", 3000.0, [(0, 200)])]) == []
+  expect short_rebound_notes([feeder("A", 3000.0, [(0, 200)])]) == []
 }
 
 type AirTenths = Int where -1000 <= it <= 1000
