@@ -4,6 +4,7 @@
 import cli
 import io
 import system
+import ./heating { Overflow }
 import ./outcome { Outcome, is_safe_and_restored }
 import ./report
 import ./restoration
@@ -63,7 +64,7 @@ fn main() -> u8 {
     return complain(:bad_input, match e {
       io.Error(error) => "{error}"
       study_file.Invalid(invalid) => invalid.message
-      outcome.Overflow(_) => "the temperatures are too high to work out; check the units"
+      Overflow(_) => "the temperatures are too high to work out; check the units"
     })
   }
 

@@ -357,15 +357,18 @@ fn Run.is_unfinished(self, study: Study) -> Bool {
 fn highest(values: [F64]) -> F64 { values.max_by(it => it) else panic("never empty") }
 
 fn check_outcome(actual: Outcome, run: Run) {
-  for time, winding in run.windings { expect actual.heats[time].winding().is_near(winding, 1e-6) }
+  for time, winding in run.windings {
+    expect actual.heating.heats[time].winding().is_near(winding, 1e-6)
+  }
+
   expect actual.interruptions
       .filter(it => not it.by_timer)
       .filter_map(it => it.on_at.map(at => (Int(it.feeder), Int(it.off_at), Int(at))))
     == run.order
-  expect actual.winding_peak.value.is_near(highest(run.windings), 1e-6)
-  expect actual.oil_peak.value.is_near(highest(run.oils), 1e-6)
-  expect actual.life_used_minutes.is_near(run.life, run.life * 1e-6)
-  expect actual.overheated_at.map(it => Int(it)) == run.hot_times
+  expect actual.heating.winding_peak.value.is_near(highest(run.windings), 1e-6)
+  expect actual.heating.oil_peak.value.is_near(highest(run.oils), 1e-6)
+  expect actual.heating.life_used_minutes.is_near(run.life, run.life * 1e-6)
+  expect actual.heating.overheated_at.map(it => Int(it)) == run.hot_times
   expect actual.breaches.map(it => Int(it.minute)) == run.broken.map(it => it.0)
   for i, breaker in run.model.breakers {
     expect actual.extra_minutes(i) == breaker.extra
@@ -647,6 +650,6 @@ test "the warnings match the model's when closings come around their time" {
   }
 
   staged = Outcome.of(restoration.staged(study))
-  expect staged.overheated_at[0] == 70 and staged.breaches[0].minute == 70
+  expect staged.heating.overheated_at[0] == 70 and staged.breaches[0].minute == 70
   check_against_model(study, is_staged: true)
 }

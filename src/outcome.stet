@@ -2,14 +2,13 @@
 part proofs/outcome
 
 import ./delay { Delay }
+import ./heating { Heating }
 import ./overload { Overload, are_runs, breaks, breaks_any, count_minute, reaches }
+import ./peak { Peak }
 import ./short_rebound { ShortRebound, are_all_short_rebounds, short_rebounds }
 import ./study { Study }
 import ./substation { Substation, heat_at }
-import ./thermal { Heat }
 import ./timetable { Closing, extra_outage, is_on }
-
-pub data Peak { value: F64, minute: Size }
 
 // A minute that breaks an overload limit, and the place in the study of the first that it breaks.
 pub data Breach { minute: Size, limit: Size }
@@ -24,13 +23,9 @@ pub data Interruption {
 }
 
 pub data Outcome {
-  heats: List<Heat>,  // at each time from the study's start to its end, inclusive
-  loads: List<F64>,   // in each minute of the study
-  winding_peak: Peak,
-  oil_peak: Peak,
+  heating: Heating,
+  loads: List<F64>,  // in each minute of the study
   load_peak: Peak,
-  life_used_minutes: F64,
-  overheated_at: List<Size>,          // the times at which the transformer wasn't under its limit
   breaches: List<Breach>,             // in order of time
   interruptions: List<Interruption>,  // in the order of the closings, then any still off
   delays: List<Delay>,                // for each feeder
@@ -39,25 +34,13 @@ pub data Outcome {
   short_rebounds: List<ShortRebound>,
 }
 
-// A temperature or the aging was too large to hold, which no real transformer comes near.
-pub data Overflow {}
-
 pub fn Outcome.of(station: Substation) -> Outcome {
   // No timer is still to close.
   proved require every it in station.closings { it.on_at <= station.now }
 
-  // Only an overflow is refused.
-  claim succeeds
-    == (life_used_by(station.study, station.kva, station.now).is_finite()
-      and every time in 0..=station.now {
-        heat_at(station.study, station.kva, time).winding().is_finite()
-      })
-
+  claim succeeds == Heating.of(station) succeeds
   claim if succeeds {
-    every time in 0..=station.now {
-      result.overheated_at.has(time)
-        == not station.study.limit.allows(heat_at(station.study, station.kva, time))
-    }
+    Heating.of(station) returns heating and identical(result.heating, heating)
   }
 
   claim if succeeds { identical(result.loads, station.kva[..station.now]) }
@@ -91,53 +74,19 @@ pub fn Outcome.of(station: Substation) -> Outcome {
     totals_are_exact(station, result.interruptions)
   }
 
-  claim if succeeds {
-    result.heats.size == station.now + 1 and every time, heat in result.heats {
-      identical(heat, heat_at(station.study, station.kva, time))
-    }
-  }
-
-  claim if succeeds {
-    identical(result.life_used_minutes, life_used_by(station.study, station.kva, station.now))
-  }
-
   claim if succeeds and station.now == station.study.minutes {
     result.is_sound() == is_safe_and_restored(station)
   } by {
     nobody_is_left_off(station, result.interruptions)
   }
 
-  // The peaks are never passed, and are reached at the times that they give.
-  claim if succeeds {
-    every time in 0..=station.now {
-      heat = heat_at(station.study, station.kva, time)
-      not (heat.winding() > result.winding_peak.value or heat.oil > result.oil_peak.value)
-    }
-  }
-
-  claim if succeeds {
-    winding = heat_at(station.study, station.kva, result.winding_peak.minute).winding()
-    oil = heat_at(station.study, station.kva, result.oil_peak.minute).oil
-    identical(result.winding_peak.value, winding) and identical(result.oil_peak.value, oil)
-  }
-
   study = station.study
-  heats = station.history()
-  proof life_adds_up(study, station.kva, heats)
-  life_used_minutes = life_used(study, heats)
-  if not (life_used_minutes.is_finite() and heats.all(heat => heat.winding().is_finite())) {
-    fail Overflow {}
-  }
-
+  heating = Heating.of(station)
   interruptions = interruptions_of(station)
   Outcome {
-    heats,
+    heating,
     loads: station.kva[..station.now],
-    winding_peak: peak(heats.map(heat => heat.winding())),
-    oil_peak: peak(heats.map(heat => heat.oil)),
     load_peak: load_peak(station.kva[..station.now]),
-    life_used_minutes,
-    overheated_at: overheated_at(study, heats),
     breaches: breaches(study.overloads, station.kva, station.now),
     interruptions,
     delays: station.delays,
@@ -158,42 +107,6 @@ pub spec fn is_safe_and_restored(station: Substation) -> Bool {
     }
 }
 
-// Each minute ages the study's paper at the temperature that it ends with, as in IEC 60076-7.
-spec fn life_used_by(study: Study, kva: [F64], time: Int) -> F64 {
-  if time <= 0 { return 0.0 }
-  rate = study.transformer.paper.aging_rate(heat_at(study, kva, time).winding())
-  life_used_by(study, kva, time - 1) + rate
-}
-
-fn life_used(study: Study, heats: [Heat]) -> F64 {
-  heats[1..].sum(heat => study.transformer.paper.aging_rate(heat.winding()))
-}
-
-// Returns the highest value, and when it's first reached.
-fn peak(values: [F64]) -> Peak {
-  claim result.minute < values.size and identical(result.value, values[result.minute])
-  claim not values.any(value => value > result.value)
-
-  var highest = Peak { value: values[0], minute: 0 }
-  for minute, value in values {
-    if value > highest.value { highest = Peak { value, minute } }
-  }
-
-  highest
-}
-
-fn overheated_at(study: Study, heats: [Heat]) -> List<Size> {
-  claim every time in 0..heats.size { result.has(time) == not study.limit.allows(heats[time]) }
-  claim result.is_empty() == every heat in heats { study.limit.allows(heat) }
-
-  var times = List<Size>()
-  for minute, heat in heats {
-    if not study.limit.allows(heat) { times.push(minute) }
-  }
-
-  times
-}
-
 // No load is higher, and its minute is the first to have it.
 spec fn is_peak_of(it: Peak, loads: [F64]) -> Bool {
   it.minute < loads.size
@@ -207,7 +120,7 @@ fn load_peak(loads: [F64]) -> Peak {
   claim is_peak_of(result, loads)
 
   // The same loads, added in another order, may have come to a hair less in an earlier minute.
-  highest = peak(loads)
+  highest = Peak.of(loads)
   earlier = loads[..highest.minute].find_where(kva => reaches(kva, highest.value))
   Peak { value: highest.value, minute: earlier else highest.minute }
 }
@@ -331,9 +244,6 @@ fn looked_ahead_to_a_cut(study: Study, interruptions: [Interruption]) -> Bool {
   })
 }
 
-// A minute is at or over the limit by the temperature that it ends with, and none ends at time 0.
-pub fn Outcome.hot_minutes(self) -> Int { @overheated_at.count(time => time > 0) }
-
 pub fn Outcome.extra_minutes(self, feeder: Size) -> Int {
   @interruptions.filter(it => it.feeder == feeder).sum(it => it.extra_minutes)
 }
@@ -375,5 +285,5 @@ pub fn Outcome.timer_before_load(self, minute: Size) -> Size? {
 
 // True if the transformer keeps to all of its limits, and every feeder is back by the end.
 pub fn Outcome.is_sound(self) -> Bool {
-  @overheated_at.is_empty() and @breaches.is_empty() and @still_off().is_empty()
+  @heating.overheated_at.is_empty() and @breaches.is_empty() and @still_off().is_empty()
 }

@@ -1,27 +1,28 @@
+import ./heating { Overflow }
 import ./restoration
 import ./samples { feeder, study_of }
 import ./thermal { Transformer }
 
 test "ten hours at 100 °C use a little more than ten hours of life" {
   outcome = Outcome.of(restoration.staged(study_of([feeder("A", 1000.0, [])])))
-  expect outcome.heats.size == 601 and outcome.is_sound()
-  expect outcome.winding_peak.value.is_near(100.0, 1e-9)
-  expect outcome.oil_peak.value.is_near(65.0, 1e-9)
-  expect outcome.life_used_minutes.is_near(600.0 * 2.0.cbrt(), 1e-6)
+  expect outcome.heating.heats.size == 601 and outcome.is_sound()
+  expect outcome.heating.winding_peak.value.is_near(100.0, 1e-9)
+  expect outcome.heating.oil_peak.value.is_near(65.0, 1e-9)
+  expect outcome.heating.life_used_minutes.is_near(600.0 * 2.0.cbrt(), 1e-6)
 }
 
 test "upgraded paper uses about a third of that" {
   transformer = Transformer { ..samples.transformer, paper: :upgraded }
   study = Study { ..study_of([feeder("A", 1000.0, [])]), transformer }
-  expect Outcome.of(restoration.staged(study)).life_used_minutes.is_near(209.966, 0.001)
+  expect Outcome.of(restoration.staged(study)).heating.life_used_minutes.is_near(209.966, 0.001)
 }
 
 test "staging trades extra outage for a lower peak and less aging" {
   study = study_of([feeder("A", 330.0, [(0, 120)]), feeder("B", 330.0, [(0, 120)])])
   staged = Outcome.of(restoration.staged(study))
   at_once = Outcome.of(restoration.all_at_once(study))
-  expect staged.winding_peak.value < 120.0 < at_once.winding_peak.value
-  expect staged.life_used_minutes < at_once.life_used_minutes
+  expect staged.heating.winding_peak.value < 120.0 < at_once.heating.winding_peak.value
+  expect staged.heating.life_used_minutes < at_once.heating.life_used_minutes
   expect staged.is_sound() and not at_once.is_sound()
   expect (staged.extra_minutes(0), staged.extra_minutes(1)) == (0, 18)
   expect (at_once.extra_minutes(0), at_once.extra_minutes(1)) == (0, 0)
@@ -31,16 +32,12 @@ test "a feeder that's left off has extra outage until the end" {
   outcome = Outcome.of(restoration.staged(study_of([feeder("A", 1000.0, [(0, 120)])])))
   expect outcome.still_off()
     == [Interruption { feeder: 0, off_at: 0, on_at: none, extra_minutes: 480, by_timer: false }]
-  expect outcome.overheated_at.is_empty() and not outcome.is_sound()
+  expect outcome.heating.overheated_at.is_empty() and not outcome.is_sound()
 }
 
 test "overheating that no reconnection caused is found too" {
   outcome = Outcome.of(restoration.staged(study_of([feeder("A", 1300.0, [])])))
-  expect outcome.overheated_at.size == 601 and not outcome.is_sound()
-}
-
-test "a peak is the first of the highest" {
-  expect peak([-3.0, -1.0, -2.0, -1.0]) == Peak { value: -1.0, minute: 1 }
+  expect outcome.heating.overheated_at.size == 601 and not outcome.is_sound()
 }
 
 test "a load that overflows the arithmetic is a failure" {

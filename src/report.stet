@@ -57,7 +57,7 @@ fn timetable(study: Study, staged: Outcome) -> Text {
 }
 
 fn Switching.cells(self, study: Study, staged: Outcome) -> List<Text> {
-  heat = staged.heats[@minute]
+  heat = staged.heating.heats[@minute]
   var cells: List<Text> = [
     "{study.start.plus(@minute)}",
     @switch.name,
@@ -108,12 +108,12 @@ table Measure        | label: Str {
 
 fn Measure.cell(self, study: Study, outcome: Outcome) -> Text {
   match self {
-    :winding_peak => degrees(outcome.winding_peak.value)
-    :winding_peak_time => "{study.start.plus(outcome.winding_peak.minute)}"
-    :oil_peak => degrees(outcome.oil_peak.value)
-    :oil_peak_time => "{study.start.plus(outcome.oil_peak.minute)}"
-    :hot_minutes => "{outcome.hot_minutes()}"
-    :life_used => (outcome.life_used_minutes / 60.0).to_fixed(2)
+    :winding_peak => degrees(outcome.heating.winding_peak.value)
+    :winding_peak_time => "{study.start.plus(outcome.heating.winding_peak.minute)}"
+    :oil_peak => degrees(outcome.heating.oil_peak.value)
+    :oil_peak_time => "{study.start.plus(outcome.heating.oil_peak.minute)}"
+    :hot_minutes => "{outcome.heating.hot_minutes()}"
+    :life_used => (outcome.heating.life_used_minutes / 60.0).to_fixed(2)
     :load_peak => whole_kva(outcome.load_peak.value)
     :load_peak_time => "{study.start.plus(outcome.load_peak.minute)}"
     :overloaded_minutes => "{outcome.breaches.size}"
@@ -131,7 +131,7 @@ fn comparison(study: Study, staged: Outcome, at_once: Outcome) -> Text {
 
 // The report's last lines: how the timetable stands against each limit, and then the notes.
 fn verdict(study: Study, staged: Outcome, at_once: Outcome) -> Text {
-  claim result.starts_with("WARNING: this timetable") == not staged.overheated_at.is_empty()
+  claim result.starts_with("WARNING: this timetable") == not staged.heating.overheated_at.is_empty()
   claim if not staged.is_sound() { result.contains("WARNING") }
   claim every it in staged.short_rebounds { result.contains(short_rebound_note(it)) }
 
@@ -144,11 +144,15 @@ fn verdict(study: Study, staged: Outcome, at_once: Outcome) -> Text {
 }
 
 fn heat_verdict(study: Study, staged: Outcome) -> Text {
+  claim result.starts_with(
+    if staged.heating.overheated_at.is_empty() { "This" } else { "WARNING: this timetable" }
+  )
+
   var limit = "winding {study.limit.winding} °C"
   if study.limit.oil is some(oil) { limit.add(", oil {oil} °C") }
 
-  time =
-    staged.overheated_at.first() else return "This timetable stays under the limit ({limit}).\n"
+  time = staged.heating.overheated_at.first()
+    else return "This timetable stays under the limit ({limit}).\n"
   cause = timer_line(study, staged.timer_before_heat(time))
     else "That's outside every look-ahead, and comes from feeders that are already on.\n"
   "WARNING: this timetable first reaches the limit ({limit}) at {study.start.plus(time)}.\n" + cause

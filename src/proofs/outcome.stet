@@ -1,4 +1,4 @@
-// Why an outcome's totals add up. For extra outage, counting each interruption's minutes is the
+// Why a feeder's extra minutes add up. Counting each interruption's minutes is the
 // same as counting each minute's interruptions, and a minute that's off has exactly one.
 part of outcome
 
@@ -65,14 +65,6 @@ proof fn totals_are_exact(station: Substation, all: [Interruption]) {
 
     adds_up_until(station, all, feeder, station.now)
   }
-}
-
-// Without this, the search for the induction takes about ten seconds.
-proof fn life_adds_up(study: Study, kva: [F64], heats: [Heat]) {
-  require heats.size > 0, every time, heat in heats { identical(heat, heat_at(study, kva, time)) }
-  claim identical(life_used(study, heats), life_used_by(study, kva, heats.size - 1))
-
-  if heats.size > 1 { life_adds_up(study, kva, heats[..heats.size - 1]) }
 }
 
 proof fn nobody_is_left_off(station: Substation, all: [Interruption]) {
