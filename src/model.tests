@@ -369,7 +369,7 @@ fn check_outcome(actual: Outcome, run: Run) {
   expect actual.heating.oil_peak.value.is_near(highest(run.oils), 1e-6)
   expect actual.heating.life_used_minutes.is_near(run.life, run.life * 1e-6)
   expect actual.heating.overheated_at.map(it => Int(it)) == run.hot_times
-  expect actual.breaches.map(it => Int(it.minute)) == run.broken.map(it => it.0)
+  expect actual.loading.breaches.map(it => Int(it.minute)) == run.broken.map(it => it.0)
   for i, breaker in run.model.breakers {
     expect actual.extra_minutes(i) == breaker.extra
     expect actual.still_off().any(it => it.feeder == i) == not breaker.is_on
@@ -650,6 +650,6 @@ test "the warnings match the model's when closings come around their time" {
   }
 
   staged = Outcome.of(restoration.staged(study))
-  expect staged.heating.overheated_at[0] == 70 and staged.breaches[0].minute == 70
+  expect staged.heating.overheated_at[0] == 70 and staged.loading.breaches[0].minute == 70
   check_against_model(study, is_staged: true)
 }

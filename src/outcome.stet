@@ -3,15 +3,12 @@ part proofs/outcome
 
 import ./delay { Delay }
 import ./heating { Heating }
-import ./overload { Overload, are_runs, breaks, breaks_any, count_minute, reaches }
-import ./peak { Peak }
+import ./loading { Loading }
+import ./overload { breaks_any }
 import ./short_rebound { ShortRebound, are_all_short_rebounds, short_rebounds }
 import ./study { Study }
 import ./substation { Substation, heat_at }
 import ./timetable { Closing, extra_outage, is_on }
-
-// A minute that breaks an overload limit, and the place in the study of the first that it breaks.
-pub data Breach { minute: Size, limit: Size }
 
 // A stretch of time in which a feeder was off. `on_at` is none if it's still off at the end.
 pub data Interruption {
@@ -24,9 +21,7 @@ pub data Interruption {
 
 pub data Outcome {
   heating: Heating,
-  loads: List<F64>,  // in each minute of the study
-  load_peak: Peak,
-  breaches: List<Breach>,             // in order of time
+  loading: Loading,
   interruptions: List<Interruption>,  // in the order of the closings, then any still off
   delays: List<Delay>,                // for each feeder
   looked_ahead_to_a_cut: Bool,        // so the timetable counts on that cut being on time
@@ -38,16 +33,12 @@ pub fn Outcome.of(station: Substation) -> Outcome {
   // No timer is still to close.
   proved require every it in station.closings { it.on_at <= station.now }
 
-  claim succeeds == Heating.of(station) succeeds
+  claim succeeds == (Heating.of(station) succeeds)
   claim if succeeds {
     Heating.of(station) returns heating and identical(result.heating, heating)
   }
 
-  claim if succeeds { identical(result.loads, station.kva[..station.now]) }
-  claim if succeeds { is_peak_of(result.load_peak, result.loads) }
-  claim if succeeds {
-    are_breaches(result.breaches, station.study.overloads, station.kva, station.now)
-  }
+  claim if succeeds { identical(result.loading, Loading.of(station)) }
 
   claim if succeeds {
     every it in result.interruptions { is_counted_exactly(station, it) }
@@ -85,9 +76,7 @@ pub fn Outcome.of(station: Substation) -> Outcome {
   interruptions = interruptions_of(station)
   Outcome {
     heating,
-    loads: station.kva[..station.now],
-    load_peak: load_peak(station.kva[..station.now]),
-    breaches: breaches(study.overloads, station.kva, station.now),
+    loading: Loading.of(station),
     interruptions,
     delays: station.delays,
     looked_ahead_to_a_cut: looked_ahead_to_a_cut(study, interruptions),
@@ -105,56 +94,6 @@ pub spec fn is_safe_and_restored(station: Substation) -> Bool {
     and every feeder in 0..study.feeders.size {
       is_on(study, station.closings, feeder, study.minutes - 1)
     }
-}
-
-// No load is higher, and its minute is the first to have it.
-spec fn is_peak_of(it: Peak, loads: [F64]) -> Bool {
-  it.minute < loads.size
-    and any kva in loads { identical(kva, it.value) }
-    and every kva in loads { not (kva > it.value) }
-    and (identical(loads[it.minute], it.value) or reaches(loads[it.minute], it.value))
-    and every minute in 0..it.minute { not reaches(loads[minute], it.value) }
-}
-
-fn load_peak(loads: [F64]) -> Peak {
-  claim is_peak_of(result, loads)
-
-  // The same loads, added in another order, may have come to a hair less in an earlier minute.
-  highest = Peak.of(loads)
-  earlier = loads[..highest.minute].find_where(kva => reaches(kva, highest.value))
-  Peak { value: highest.value, minute: earlier else highest.minute }
-}
-
-// These are all of the minutes before `end` that break a limit, each once and in order.
-spec fn are_breaches(all: [Breach], limits: [Overload], kva: [F64], end: Int) -> Bool {
-  all.size == range_list(0, end).count(minute => breaks_any(limits, kva, minute))
-    and every i in 1..all.size { all[i - 1].minute < all[i].minute }
-    and every it in all { it.minute < end and is_first_broken(it, limits, kva) }
-    and every minute in 0..(all.first()?.minute else end) { not breaks_any(limits, kva, minute) }
-}
-
-spec fn is_first_broken(it: Breach, limits: [Overload], kva: [F64]) -> Bool {
-  it.limit < limits.size
-    and breaks(limits[it.limit], kva, it.minute)
-    and every earlier in 0..it.limit { not breaks(limits[earlier], kva, it.minute) }
-}
-
-fn breaches(limits: [Overload], kva: [F64], end: Size) -> List<Breach> {
-  require end <= kva.size
-
-  claim are_breaches(result, limits, kva, end)
-
-  var runs = List.filled(limits.size, Size(0)), all = List<Breach>()
-  for minute in 0..end {
-    invariant are_runs(runs, limits, kva, minute)
-    invariant are_breaches(all, limits, kva, minute)
-
-    if count_minute(edit runs, limits, kva[minute]) is some(limit) {
-      all.push(Breach { minute, limit })
-    }
-  }
-
-  all
 }
 
 // The extra minutes are those in which the feeder was off and no outage of its own was scheduled.
@@ -285,5 +224,5 @@ pub fn Outcome.timer_before_load(self, minute: Size) -> Size? {
 
 // True if the transformer keeps to all of its limits, and every feeder is back by the end.
 pub fn Outcome.is_sound(self) -> Bool {
-  @heating.overheated_at.is_empty() and @breaches.is_empty() and @still_off().is_empty()
+  @heating.overheated_at.is_empty() and @loading.breaches.is_empty() and @still_off().is_empty()
 }

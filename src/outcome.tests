@@ -1,4 +1,6 @@
 import ./heating { Overflow }
+import ./loading { Breach }
+import ./overload { Overload }
 import ./restoration
 import ./samples { feeder, study_of }
 import ./thermal { Transformer }
@@ -45,10 +47,6 @@ test "a load that overflows the arithmetic is a failure" {
   expect Outcome.of(restoration.all_at_once(study)) fails Overflow {}
 }
 
-test "the peak load's minute is the first that has it on paper" {
-  expect load_peak([0.2, 0.3, 0.1 + 0.2, 0.1]).minute == 1
-}
-
 test "only the study's own minutes break an overload limit" {
   minutes = each(0, 599, 600)
   study = Study {
@@ -57,12 +55,13 @@ test "only the study's own minutes break an overload limit" {
   }
 
   outcome = Outcome.of(restoration.staged(study))
-  expect outcome.breaches.size == 600 - minutes and outcome.is_sound() == (minutes == 600)
+  expect outcome.loading.breaches.size == 600 - minutes and outcome.is_sound() == (minutes == 600)
 }
 
 test "a run that outlasts a reconnection's look-ahead is found" {
   overloads: List<Overload> = [Overload { kva: 100.0, minutes: 120 }]
   study = Study { ..study_of([feeder("A", 100.0, [(0, 60)])]), overloads }
   outcome = Outcome.of(restoration.staged(study))
-  expect outcome.extra_minutes(0) == 0 and outcome.breaches[0] == Breach { minute: 180, limit: 0 }
+  expect outcome.extra_minutes(0) == 0
+    and outcome.loading.breaches[0] == Breach { minute: 180, limit: 0 }
 }

@@ -62,7 +62,7 @@ fn Switching.cells(self, study: Study, staged: Outcome) -> List<Text> {
     "{study.start.plus(@minute)}",
     @switch.name,
     study.feeders[@interruption.feeder].name,
-    whole_kva(staged.loads[@minute]),
+    whole_kva(staged.loading.kva[@minute]),
     degrees(heat.oil),
     degrees(heat.winding()),
   ]
@@ -114,9 +114,9 @@ fn Measure.cell(self, study: Study, outcome: Outcome) -> Text {
     :oil_peak_time => "{study.start.plus(outcome.heating.oil_peak.minute)}"
     :hot_minutes => "{outcome.heating.hot_minutes()}"
     :life_used => (outcome.heating.life_used_minutes / 60.0).to_fixed(2)
-    :load_peak => whole_kva(outcome.load_peak.value)
-    :load_peak_time => "{study.start.plus(outcome.load_peak.minute)}"
-    :overloaded_minutes => "{outcome.breaches.size}"
+    :load_peak => whole_kva(outcome.loading.peak.value)
+    :load_peak_time => "{study.start.plus(outcome.loading.peak.minute)}"
+    :overloaded_minutes => "{outcome.loading.breaches.size}"
   }
 }
 
@@ -159,7 +159,7 @@ fn heat_verdict(study: Study, staged: Outcome) -> Text {
 }
 
 fn overload_verdict(study: Study, staged: Outcome) -> Text {
-  breach = staged.breaches.first() else {
+  breach = staged.loading.breaches.first() else {
     return if study.overloads.is_empty() {
       ""
     } else {
