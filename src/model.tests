@@ -361,7 +361,7 @@ fn check_outcome(actual: Outcome, run: Run) {
     expect actual.heating.heats[time].winding().is_near(winding, 1e-6)
   }
 
-  expect actual.interruptions
+  expect actual.downtime.interruptions
       .filter(it => not it.by_timer)
       .filter_map(it => it.on_at.map(at => (Int(it.feeder), Int(it.off_at), Int(at))))
     == run.order
@@ -371,8 +371,8 @@ fn check_outcome(actual: Outcome, run: Run) {
   expect actual.heating.overheated_at.map(it => Int(it)) == run.hot_times
   expect actual.loading.breaches.map(it => Int(it.minute)) == run.broken.map(it => it.0)
   for i, breaker in run.model.breakers {
-    expect actual.extra_minutes(i) == breaker.extra
-    expect actual.still_off().any(it => it.feeder == i) == not breaker.is_on
+    expect actual.downtime.extra_minutes(i) == breaker.extra
+    expect actual.downtime.still_off().any(it => it.feeder == i) == not breaker.is_on
   }
 
   expect actual.is_sound()

@@ -26,13 +26,13 @@ test "staging trades extra outage for a lower peak and less aging" {
   expect staged.heating.winding_peak.value < 120.0 < at_once.heating.winding_peak.value
   expect staged.heating.life_used_minutes < at_once.heating.life_used_minutes
   expect staged.is_sound() and not at_once.is_sound()
-  expect (staged.extra_minutes(0), staged.extra_minutes(1)) == (0, 18)
-  expect (at_once.extra_minutes(0), at_once.extra_minutes(1)) == (0, 0)
+  expect (staged.downtime.extra_minutes(0), staged.downtime.extra_minutes(1)) == (0, 18)
+  expect (at_once.downtime.extra_minutes(0), at_once.downtime.extra_minutes(1)) == (0, 0)
 }
 
 test "a feeder that's left off has extra outage until the end" {
   outcome = Outcome.of(restoration.staged(study_of([feeder("A", 1000.0, [(0, 120)])])))
-  expect outcome.still_off()
+  expect outcome.downtime.still_off()
     == [Interruption { feeder: 0, off_at: 0, on_at: none, extra_minutes: 480, by_timer: false }]
   expect outcome.heating.overheated_at.is_empty() and not outcome.is_sound()
 }
@@ -62,6 +62,6 @@ test "a run that outlasts a reconnection's look-ahead is found" {
   overloads: List<Overload> = [Overload { kva: 100.0, minutes: 120 }]
   study = Study { ..study_of([feeder("A", 100.0, [(0, 60)])]), overloads }
   outcome = Outcome.of(restoration.staged(study))
-  expect outcome.extra_minutes(0) == 0
+  expect outcome.downtime.extra_minutes(0) == 0
     and outcome.loading.breaches[0] == Breach { minute: 180, limit: 0 }
 }

@@ -1,7 +1,9 @@
 // The report that the engineer reads.
 import printf
 import unicode
-import ./outcome { Interruption, Outcome }
+import ./downtime { Interruption }
+import ./last_closing { timer_before_heat, timer_before_load }
+import ./outcome { Outcome }
 import ./overload { reaches }
 import ./short_rebound { ShortRebound }
 import ./study { Study }
@@ -44,7 +46,7 @@ fn switchings(interruptions: [Interruption]) -> List<Switching> {
 }
 
 fn timetable(study: Study, staged: Outcome) -> Text {
-  if staged.interruptions.is_empty() { return "No outage is scheduled.\n" }
+  if staged.downtime.interruptions.is_empty() { return "No outage is scheduled.\n" }
 
   var rows: List<List<Text>> = [
     [
@@ -52,7 +54,7 @@ fn timetable(study: Study, staged: Outcome) -> Text {
       "Extra minutes",
     ],
   ]
-  for it in switchings(staged.interruptions) { rows.push(it.cells(study, staged)) }
+  for it in switchings(staged.downtime.interruptions) { rows.push(it.cells(study, staged)) }
   unicode.format_table(rows, [:left, :left, :left, :right, :right, :right, :right, :right])
 }
 
@@ -79,11 +81,11 @@ fn extra_outage(study: Study, staged: Outcome) -> Text {
   ]
   for index, feeder in study.feeders {
     essential = if feeder.is_essential { "yes" } else { "no" }
-    delay = staged.delays[index]
+    delay = staged.downtime.delays[index]
     rows.push([
       feeder.name,
       essential,
-      "{staged.extra_minutes(index)}",
+      "{staged.downtime.extra_minutes(index)}",
       "{delay.load}",
       "{delay.heat}",
       "{delay.switching}",
@@ -136,7 +138,7 @@ fn verdict(study: Study, staged: Outcome, at_once: Outcome) -> Text {
   claim every it in staged.short_rebounds { result.contains(short_rebound_note(it)) }
 
   var text = heat_verdict(study, staged) + overload_verdict(study, staged)
-  for it in staged.still_off() { text.add(still_off_warning(study, it.feeder)) }
+  for it in staged.downtime.still_off() { text.add(still_off_warning(study, it.feeder)) }
   if staged.looked_ahead_to_a_cut { text.add(later_cut_note) }
   if staged.ends_too_soon or at_once.ends_too_soon { text.add(early_end_note) }
   for it in staged.short_rebounds { text.add(short_rebound_note(it)) }
@@ -153,7 +155,7 @@ fn heat_verdict(study: Study, staged: Outcome) -> Text {
 
   time = staged.heating.overheated_at.first()
     else return "This timetable stays under the limit ({limit}).\n"
-  cause = timer_line(study, staged.timer_before_heat(time))
+  cause = timer_line(study, timer_before_heat(staged.downtime.interruptions, time))
     else "That's outside every look-ahead, and comes from feeders that are already on.\n"
   "WARNING: this timetable first reaches the limit ({limit}) at {study.start.plus(time)}.\n" + cause
 }
@@ -168,7 +170,7 @@ fn overload_verdict(study: Study, staged: Outcome) -> Text {
   }
 
   broken = study.overloads[breach.limit]
-  cause = timer_line(study, staged.timer_before_load(breach.minute)) else ""
+  cause = timer_line(study, timer_before_load(staged.downtime.interruptions, breach.minute)) else ""
   "WARNING: this timetable first breaks an overload limit "
     + "({broken.kva} kVA, {broken.minutes} min) at {study.start.plus(breach.minute)}.\n"
     + cause

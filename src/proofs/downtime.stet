@@ -1,6 +1,6 @@
-// Why a feeder's extra minutes add up. Counting each interruption's minutes is the
-// same as counting each minute's interruptions, and a minute that's off has exactly one.
-part of outcome
+// Why a feeder's extra minutes add up. Counting each interruption's minutes is the same as counting
+// each minute's interruptions, and a minute that's off has exactly one.
+part of downtime
 
 // The extra minutes that this interruption has cost this feeder before `end`.
 spec fn Interruption.extra_before(self, study: Study, feeder: Size, end: Size) -> Int {
