@@ -631,14 +631,9 @@ test "the timetable matches the model's when timers close inside tight look-ahea
 test "the warnings match the model's when closings come around their time" {
   timer_at = each(68..=71)
   due_at = each(60, 68, 69, 70)
-  rising = Feeder {
-    ..samples.feeder("F0", 0.0, []),
-    daily_kva: List.filled_by(1440, minute => if minute < 69 { 100.0 } else { 9000.0 }),
-  }
-
   study = Study {
     ..samples.study_of([
-      rising,
+      samples.too_heavy(samples.feeder("F0", 100.0, []), from: 69),
       samples.timed(samples.feeder("F1", 0.0, [(0, timer_at)])),
       samples.timed(samples.feeder("F2", 0.0, [(0, 62)])),
       samples.feeder("F3", 0.0, [(0, due_at)]),

@@ -1,19 +1,17 @@
 import ./overload { Overload }
 import ./rebound { Growth, Rebound }
 import ./restoration
-import ./samples { feeder, study_of, timed }
+import ./samples { essential, feeder, study_of, timed, too_heavy }
 import ./study { Feeder }
 import ./thermal { Limit, Transformer }
-
-fn report_for(feeders: [Feeder]) -> Text { report_of(study_of(feeders)) }
 
 fn report_of(study: Study) -> Text {
   render(study, Outcome.of(restoration.staged(study)), Outcome.of(restoration.all_at_once(study)))
 }
 
 test "a whole report" {
-  essential = Feeder { ..feeder("Clinic", 330.0, [(30, 120)]), is_essential: true }
-  expect report_for([feeder("Flats", 350.0, [(0, 120)]), essential]) == """
+  clinic = essential(feeder("Clinic", 330.0, [(30, 120)]))
+  expect report_of(study_of([feeder("Flats", 350.0, [(0, 120)]), clinic])) == """
     Switching timetable
     Time              Switch  Feeder  Load kVA  Oil °C  Winding °C  Minutes off  Extra minutes
     1970-01-01 00:00  off     Flats        330    46.7        67.9
@@ -44,11 +42,12 @@ test "a whole report" {
 }
 
 test "a study with no outage has no timetable" {
-  expect report_for([feeder("A", 500.0, [])]).contains("timetable\nNo outage is scheduled.\n\n")
+  expect report_of(study_of([feeder("A", 500.0, [])]))
+    .contains("timetable\nNo outage is scheduled.\n\n")
 }
 
 test "in one minute, a cut is listed before the reconnection that counts on it" {
-  report = report_for([feeder("A", 10.0, [(0, 60)]), feeder("B", 10.0, [(60, 300)])])
+  report = report_of(study_of([feeder("A", 10.0, [(0, 60)]), feeder("B", 10.0, [(60, 300)])]))
   expect report.lines()[2..6].map(line => line.words().list()[1..4].join(" "))
     == ["00:00 off A", "01:00 off B", "01:00 on A", "05:00 on B"]
   expect report.ends_with(
@@ -58,13 +57,13 @@ test "in one minute, a cut is listed before the reconnection that counts on it" 
 }
 
 test "a feeder that's left off gets a warning, with its name made safe to print" {
-  report = report_for([feeder("A\nB", 1000.0, [(0, 120)])])
+  report = report_of(study_of([feeder("A\nB", 1000.0, [(0, 120)])]))
   expect report.ends_with("WARNING: A�B is still off when the study ends, at 1970-01-01 10:00.\n")
   expect not report.contains("A\nB")
 }
 
 test "overheating gets a warning" {
-  report = report_for([feeder("A", 1300.0, [])])
+  report = report_of(study_of([feeder("A", 1300.0, [])]))
   expect report.contains(
     "WARNING: this timetable first reaches the limit (winding 120 °C) at 1970-01-01 00:00."
   )
@@ -74,7 +73,7 @@ test "overheating gets a warning" {
 
 test "a study that ends too soon after a reconnection says so" {
   end = each(480, 481)
-  report = report_for([feeder("A", 100.0, [(400, end)])])
+  report = report_of(study_of([feeder("A", 100.0, [(400, end)])]))
   expect report.contains("The study ends too soon") == (end == 481)
 }
 
@@ -108,27 +107,21 @@ test "a study that ends after a short look-ahead, but before its surge overheats
 // A is reconnected at minute 60, so the last minute of its look-ahead is 179.
 test "a cut is noted if it starts in a look-ahead, and not before or after" {
   cut_at = each(59, 60, 61, 179, 180, 299)
-  report = report_for([feeder("A", 10.0, [(0, 60)]), feeder("B", 10.0, [(cut_at, 400)])])
+  report = report_of(study_of([feeder("A", 10.0, [(0, 60)]), feeder("B", 10.0, [(cut_at, 400)])]))
   expect report.contains("A look-ahead counted on a later cut") == (60 <= cut_at <= 179)
 }
 
-// From `start` on, the feeder's load is too large to carry for even a minute.
-fn too_heavy_from(start: Size, light: Feeder) -> Feeder {
-  daily_kva = List.filled_by(1440, at => if at < start { light.daily_kva[at] } else { 9000.0 })
-  Feeder { ..light, daily_kva }
-}
-
 test "a feeder's own next cut is noted, even if it never comes back from it" {
-  heavy = too_heavy_from(200, feeder("A", 10.0, [(0, 60), (100, 200)]))
-  expect report_for([heavy]).ends_with(
+  heavy = too_heavy(feeder("A", 10.0, [(0, 60), (100, 200)]), from: 200)
+  expect report_of(study_of([heavy])).ends_with(
     "A is still off when the study ends, at 1970-01-01 10:00.\n"
       + "A look-ahead counted on a later cut. If a cut is late or canceled, plan again.\n"
   )
 }
 
 test "no look-ahead counts on the cut of a feeder that's already off" {
-  held = too_heavy_from(50, feeder("B", 10.0, [(0, 50), (100, 200)]))
-  report = report_for([feeder("A", 10.0, [(0, 60)]), held])
+  held = too_heavy(feeder("B", 10.0, [(0, 50), (100, 200)]), from: 50)
+  report = report_of(study_of([feeder("A", 10.0, [(0, 60)]), held]))
   expect report.contains("B is still off") and not report.contains("A look-ahead counted")
 }
 
@@ -163,12 +156,12 @@ test "the verdict on overloads follows both lines of a warning of heat" {
 }
 
 test "in one minute, cuts are listed first, then timers by feeder, and then reconnections" {
-  report = report_for([
+  report = report_of(study_of([
     feeder("A", 10.0, [(0, 60)]),
     timed(feeder("B", 10.0, [(30, 60)])),
-    timed(Feeder { ..feeder("C", 10.0, [(0, 60)]), is_essential: true }),
+    timed(essential(feeder("C", 10.0, [(0, 60)]))),
     feeder("D", 10.0, [(60, 300)]),
-  ])
+  ]))
   expect report.lines()[5..9].map(line => line.words().list()[1..4].join(" "))
     == ["01:00 off D", "01:00 timer B", "01:00 timer C", "01:00 on A"]
 }
@@ -176,19 +169,19 @@ test "in one minute, cuts are listed first, then timers by feeder, and then reco
 test "a timer has no look-ahead to count on a cut, but a reconnection's can count on a timer's" {
   first = feeder("A", 10.0, [(0, 60)])
   later = feeder("B", 10.0, [(100, 400)])
-  expect not report_for([timed(first), later]).contains("A look-ahead counted")
-  expect report_for([first, timed(later)]).contains("A look-ahead counted")
+  expect not report_of(study_of([timed(first), later])).contains("A look-ahead counted")
+  expect report_of(study_of([first, timed(later)])).contains("A look-ahead counted")
 }
 
 test "a timer doesn't change when a study ends too soon" {
   end = each(480, 481)
-  report = report_for([timed(feeder("A", 100.0, [(400, end)]))])
+  report = report_of(study_of([timed(feeder("A", 100.0, [(400, end)]))]))
   expect report.contains("The study ends too soon") == (end == 481)
 }
 
 // The notes on rebounds, without their first words.
 fn short_rebound_notes(feeders: [Feeder]) -> List<Text> {
-  report_for(feeders).lines().filter_map(line => {
+  report_of(study_of(feeders)).lines().filter_map(line => {
     "{try line.strip_prefix("The surge may be too low: rebound ")}"
   })
 }

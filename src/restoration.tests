@@ -1,7 +1,6 @@
 import ./delay { Delay }
 import ./overload { Overload }
-import ./samples { feeder, study_of, timed }
-import ./study { Feeder }
+import ./samples { essential, feeder, study_of, timed, too_heavy }
 import ./thermal { Limit }
 
 // Lists the closings in order of time, each as its feeder's name and its minute.
@@ -21,8 +20,6 @@ test "outages that touch or overlap are one outage" {
   study = study_of([feeder("A", 100.0, [(120, 150), (0, 60), (60, 130)])])
   expect order(all_at_once(study)) == "A@150"
 }
-
-fn essential(ordinary: Feeder) -> Feeder { Feeder { ..ordinary, is_essential: true } }
 
 test "essential feeders go first, then those off longest, then those listed first" {
   study = study_of([
@@ -48,9 +45,7 @@ test "a feeder that never fits stays off, and doesn't hold up one that does" {
 }
 
 test "a feeder that's still waiting at its next outage has been off since the first" {
-  // From minute 100 to 149, A's load is too large to carry for even a minute.
-  var held = feeder("A", 10.0, [(0, 120), (130, 200)])
-  for minute in 100..150 { held.daily_kva[minute] = 9000.0 }
+  held = too_heavy(feeder("A", 10.0, [(0, 120), (130, 200)]), from: 100, until: 150)
   study = study_of([feeder("B", 10.0, [(100, 200)]), held])
   station = staged(study)
   expect order(station) == "A@200 B@200" and station.closings[0].off_at == 0

@@ -41,7 +41,16 @@ pub fn feeder(name: Str, kva: F64, outages: [(Size, Size)]) -> Feeder {
   }
 }
 
+pub fn essential(ordinary: Feeder) -> Feeder { Feeder { ..ordinary, is_essential: true } }
+
 pub fn timed(ordinary: Feeder) -> Feeder { Feeder { ..ordinary, has_timer: true } }
+
+// In these minutes of the day, the feeder's load is too large to carry for even a minute.
+pub fn too_heavy(light: Feeder, from: Size, until: Size = 1440) -> Feeder {
+  daily_kva =
+    List.filled_by(1440, at => if from <= at < until { 9000.0 } else { light.daily_kva[at] })
+  Feeder { ..light, daily_kva }
+}
 
 // A small study file, which tests vary by replacing parts of its text.
 pub const file: Str = embed "../test/small.json"

@@ -1,9 +1,14 @@
 import ./samples
 
-// Returns why the sample is refused once `part` of it has been replaced.
-fn refusal(part: Str, replacement: Str) -> Text {
-  _ = parse(samples.file.replace(part, replacement)) catch e { return e.message }
+// Returns why this study file is refused, or "accepted".
+fn refusal(file: Str) -> Text {
+  _ = parse(file) catch e { return e.message }
   "accepted"
+}
+
+// The same for the sample, once `part` of it has been replaced.
+fn refusal_with(part: Str, replacement: Str) -> Text {
+  refusal(samples.file.replace(part, replacement))
 }
 
 test "times become minutes from the start" {
@@ -37,19 +42,16 @@ test "a limit for the oil is kept" {
   expect study.limit == Limit { winding: 120.0, oil: 95.0 }
 }
 
-// Returns why the sample is refused if it has this gap between closings.
-fn refusal_of_gap(gap: Str) -> Text {
-  refusal(`"limit"`, `"minutes_between_closings": ` + gap + `, "limit"`)
+fn with_gap(value: Str) -> Text {
+  samples.file.replace(`"limit"`, `"minutes_between_closings": ` + value + `, "limit"`)
 }
 
 test "the gap between closings is a whole number from 0, and is 0 if it's left out" {
   expect parse(samples.file).closing_gap == 0
-  expect parse(
-    samples.file.replace(`"limit"`, `"minutes_between_closings": 5, "limit"`)
-  ).closing_gap == 5
-  expect refusal_of_gap(each("0", "9223372036854775807")) == "accepted"
-  expect refusal_of_gap("-1") == `"minutes_between_closings": can't be negative`
-  expect refusal_of_gap(each("1.5", `"5"`, "null")).starts_with(`"minutes_between_closings"`)
+  expect parse(with_gap("5")).closing_gap == 5
+  expect refusal(with_gap(each("0", "9223372036854775807"))) == "accepted"
+  expect refusal(with_gap("-1")) == `"minutes_between_closings": can't be negative`
+  expect refusal(with_gap(each("1.5", `"5"`, "null"))).starts_with(`"minutes_between_closings"`)
 }
 
 fn with_timer(value: Str) -> Text {
@@ -63,7 +65,7 @@ test "a timer is true or false, and is false if it's left out" {
 
 test "any other timer is refused by its place" {
   value = each("null", "0", "1", `"true"`, `"yes"`, "[]", `{}`)
-  expect refusal(samples.file, with_timer(value)).starts_with(`"feeders[1].timer"`)
+  expect refusal(with_timer(value)).starts_with(`"feeders[1].timer"`)
 }
 
 fn with_overloads(list: Str) -> Text {
@@ -87,12 +89,12 @@ test "a wrong overload limit is refused by its place" {
     (`{"kva": 9, "minutes": 1.5}`, "minutes"),
     (`{"kva": 9}`, "minutes"),
   )
-  message = refusal(samples.file, with_overloads(`[{"kva": 9, "minutes": 0}, ` + second + "]"))
+  message = refusal(with_overloads(`[{"kva": 9, "minutes": 0}, ` + second + "]"))
   expect message.starts_with("\"limit.overloads[1].{place}\"")
 }
 
 test "an overload limit can't have other fields" {
-  expect refusal(samples.file, with_overloads(`[{"kva": 9, "minutes": 5, "seconds": 1}]`))
+  expect refusal(with_overloads(`[{"kva": 9, "minutes": 5, "seconds": 1}]`))
     .starts_with(`"limit.overloads[0]": line 10`)
 }
 
@@ -125,9 +127,9 @@ test "a mistake is found however late in its list it comes" {
     message: `"feeders[2].name": "Flats" is already taken`,
   }
 
-  expect refusal(`"celsius": 20}`, `"celsius": 20}, {"at": "2027-01-08 03:00", "celsius": 9}`)
+  expect refusal_with(`"celsius": 20}`, `"celsius": 20}, {"at": "2027-01-08 03:00", "celsius": 9}`)
     == `"air[2].at": must be later than the reading before it`
-  expect refusal("30}", `30}, {"outage_minutes": 100, "peak_factor": 3, "hold_minutes": 0}`)
+  expect refusal_with("30}", `30}, {"outage_minutes": 100, "peak_factor": 3, "hold_minutes": 0}`)
     .ends_with("must be in order of outage_minutes, with none repeated")
 }
 
@@ -163,12 +165,12 @@ test "every kind of mistake in a rebound is refused by its place, on one line" {
     (`a\"b`, `a\"b`),
   )
   entry = "\"NAME\": {sound.replace(part, replacement)}, ".replace("NAME", written)
-  message = refusal(`"rebounds": {`, `"rebounds": {` + entry)
+  message = refusal_with(`"rebounds": {`, `"rebounds": {` + entry)
   expect message.starts_with("\"rebounds.{shown}{place}\": ") and not message.has('\n')
 }
 
 test "a name that differs from another only by a space at its end is taken" {
-  expect refusal("Clinic", "Flats ") == `"feeders[1].name": "Flats " is already taken`
+  expect refusal_with("Clinic", "Flats ") == `"feeders[1].name": "Flats " is already taken`
 }
 
 // Pieces of a name, as JSON writes them and as a person sees them in the report.
@@ -198,8 +200,7 @@ test "two names are accepted just when a person can tell them apart" (rest: [Pie
   names = Piece.all.map(piece => name_of(shared_pieces[..place] + [piece] + shared_pieces[place..]))
   for (first, first_seen) in names {
     for (second, second_seen) in names {
-      verdict =
-        refusal(samples.file, samples.file.replace("Flats", first).replace("Clinic", second))
+      verdict = refusal(samples.file.replace("Flats", first).replace("Clinic", second))
       if first_seen == second_seen {
         expect verdict.starts_with(`"feeders[1].name"`) and verdict.ends_with("is already taken")
       } else {
@@ -210,52 +211,54 @@ test "two names are accepted just when a person can tell them apart" (rest: [Pie
 }
 
 test "parts that disagree are refused" {
-  expect refusal("2027-01-08 02:00", "2027-01-07 18:00") == `"until": must be later than "from"`
-  expect refusal("Clinic", "Flats") == `"feeders[1].name": "Flats" is already taken`
-  expect refusal(`"homes":`, `"shops":`) == `"feeders[0].rebound": no rebound is named "homes"`
-  expect refusal(`["Flats"]`, `["Flat"]`) == `"outages[1].feeders": no feeder is named "Flat"`
-  expect refusal(`["Flats"]`, "[]")
+  expect refusal_with("2027-01-08 02:00", "2027-01-07 18:00")
+    == `"until": must be later than "from"`
+  expect refusal_with("Clinic", "Flats") == `"feeders[1].name": "Flats" is already taken`
+  expect refusal_with(`"homes":`, `"shops":`) == `"feeders[0].rebound": no rebound is named "homes"`
+  expect refusal_with(`["Flats"]`, `["Flat"]`) == `"outages[1].feeders": no feeder is named "Flat"`
+  expect refusal_with(`["Flats"]`, "[]")
     == `"outages[1].feeders": can't be empty; leave it out to cut all`
 }
 
 test "an outage has to lie inside the study" {
-  expect refusal("19:00", "18:00") == "accepted" and refusal("00:15", "01:59") == "accepted"
-  expect refusal("19:00", "17:59") == `"outages[0].from": is before the study starts`
-  expect refusal("19:00", "21:00") == `"outages[0].until": must be later than its "from"`
-  expect refusal("00:15", "02:00") == `"outages[1].until": must be before the study ends`
+  expect refusal_with("19:00", "18:00") == "accepted"
+    and refusal_with("00:15", "01:59") == "accepted"
+  expect refusal_with("19:00", "17:59") == `"outages[0].from": is before the study starts`
+  expect refusal_with("19:00", "21:00") == `"outages[0].until": must be later than its "from"`
+  expect refusal_with("00:15", "02:00") == `"outages[1].until": must be before the study ends`
 }
 
 test "the air has to cover the study and its last look-ahead" {
-  expect refusal("17:00", "18:00") == "accepted"
-  expect refusal("17:00", "18:01") == `"air": needs a reading at 2027-01-07 18:00 or earlier`
-  expect refusal("04:00", "03:59")
+  expect refusal_with("17:00", "18:00") == "accepted"
+  expect refusal_with("17:00", "18:01") == `"air": needs a reading at 2027-01-07 18:00 or earlier`
+  expect refusal_with("04:00", "03:59")
     == `"air": needs a reading at least 120 minutes after 2027-01-08 02:00, for the look-ahead`
-  expect refusal(`"look_ahead_minutes": 120,`, "").contains("at least 360 minutes")
-  expect refusal("120,", "9223372036854775807,").starts_with(`"air": needs a reading`)
-  expect refusal("2027-01-08 04:00", "2027-01-07 17:00")
+  expect refusal_with(`"look_ahead_minutes": 120,`, "").contains("at least 360 minutes")
+  expect refusal_with("120,", "9223372036854775807,").starts_with(`"air": needs a reading`)
+  expect refusal_with("2027-01-08 04:00", "2027-01-07 17:00")
     == `"air[1].at": must be later than the reading before it`
 }
 
 test "a value that's out of range or misspelled is refused by its path" {
-  expect refusal("1000", "0") == `"transformer.rated_kva": must be above 0`
-  expect refusal("[300]", "[-1]") == `"feeders[1].load_kva[0]": can't be negative`
-  expect refusal("[300]", "[]") == `"feeders[1].load_kva": needs at least one value`
-  expect refusal("31", "304") == `"air[0].celsius": must be an air temperature, from -100 to 100`
-  expect refusal("180", "60")
+  expect refusal_with("1000", "0") == `"transformer.rated_kva": must be above 0`
+  expect refusal_with("[300]", "[-1]") == `"feeders[1].load_kva[0]": can't be negative`
+  expect refusal_with("[300]", "[]") == `"feeders[1].load_kva": needs at least one value`
+  expect refusal_with("31", "304")
+    == `"air[0].celsius": must be an air temperature, from -100 to 100`
+  expect refusal_with("180", "60")
     == `"rebounds.homes.growth": must be in order of outage_minutes, with none repeated`
-  expect refusal("19:00", "7pm")
+  expect refusal_with("19:00", "7pm")
     == `"outages[0].from": must be a date and time, as in 2027-01-07 18:30`
-  expect refusal("1000", each("1e999", `"Infinity"`, `"NaN"`))
+  expect refusal_with("1000", each("1e999", `"Infinity"`, `"NaN"`))
     .starts_with(`"transformer.rated_kva"`)
-  expect refusal("essential", "esential").contains("esential")
+  expect refusal_with("essential", "esential").contains("esential")
 }
 
-// Returns why the sample is refused once the first number that's called `field` is `value`.
-fn refusal_of(field: Str, value: Str) -> Text {
+// The sample, with `value` as its first number that's called `field`.
+fn with_number(field: Str, value: Str) -> Text {
   (before, some(rest)) = samples.file.cut_text("\"{field}\": ") else panic("no such field")
   digits = ascii_set("0123456789.")
-  changed = "{before}\"{field}\": {value}{rest[rest.skip(0, digits)..]}"
-  refusal(samples.file, changed)
+  "{before}\"{field}\": {value}{rest[rest.skip(0, digits)..]}"
 }
 
 test "a constant that has to be above 0 can't be 0" {
@@ -273,9 +276,9 @@ test "a constant that has to be above 0 can't be 0" {
     "outage_minutes",
     "decay_minutes",
   )
-  expect refusal_of(field, "0.01") == "accepted"
-  expect refusal_of(field, "0").contains(field)
-    and refusal_of(field, "0").ends_with("must be above 0")
+  expect refusal(with_number(field, "0.01")) == "accepted"
+  expect refusal(with_number(field, "0")).contains(field)
+    and refusal(with_number(field, "0")).ends_with("must be above 0")
 }
 
 test "any other range includes its ends, and nothing past them" {
@@ -287,8 +290,9 @@ test "any other range includes its ends, and nothing past them" {
     ("celsius", "100", "100.01", "from -100 to 100"),
     ("celsius", "-100", "-100.01", "from -100 to 100"),
   )
-  expect refusal_of(field, end) == "accepted"
-  expect refusal_of(field, past).contains(field) and refusal_of(field, past).ends_with(reason)
+  expect refusal(with_number(field, end)) == "accepted"
+  expect refusal(with_number(field, past)).contains(field)
+    and refusal(with_number(field, past)).ends_with(reason)
 }
 
 // Returns the sample's text from the first `start` to the next `end`.
@@ -298,10 +302,10 @@ fn text_between(start: Str, end: Str) -> Text {
 }
 
 test "a study needs a feeder, a feeder needs a name, and a rebound needs a point" {
-  expect refusal(text_between(`"feeders": [`, "\n  ]"), "")
+  expect refusal_with(text_between(`"feeders": [`, "\n  ]"), "")
     == `"feeders": needs at least one feeder`
-  expect refusal("Clinic", each("", "  ")) == `"feeders[1].name": can't be blank`
-  expect refusal(text_between(`"growth": [`, "]"), "").ends_with("needs at least one point")
+  expect refusal_with("Clinic", each("", "  ")) == `"feeders[1].name": can't be blank`
+  expect refusal_with(text_between(`"growth": [`, "]"), "").ends_with("needs at least one point")
 }
 
 test "a damaged file is read or refused, and never panics" (position: u16, new_byte: u8?) {

@@ -6,7 +6,8 @@ set -eu
 # Prints a study in which an outage starts, and the air is read, every ten minutes until 23:00 on
 # the first 28 days of each month. The outages are listed from the last to the first.
 study() {
-  awk -v months="$1" -v minutes_off="$2" -v who="$3" '
+  local months=$1 minutes_off=$2 who=$3 limit=$4 gap=$5 overloads=$6
+  awk -v months="$months" -v minutes_off="$minutes_off" -v who="$who" '
     function time(month, day, minute) {
       return sprintf("\"2027-%02d-%02d %02d:%02d\"", month, day, int(minute / 60), minute % 60)
     }
@@ -27,13 +28,13 @@ study() {
     }'
   cat <<END
   "look_ahead_minutes": 1,
-  "minutes_between_closings": $5,
+  "minutes_between_closings": $gap,
   "transformer": {
     "rated_kva": 1000, "oil_rise": 52, "winding_rise": 26, "loss_ratio": 6,
     "oil_exponent": 0.8, "winding_exponent": 1.3, "oil_minutes": 210, "winding_minutes": 10,
     "k11": 0.5, "k21": 2, "k22": 2, "paper": "upgraded"
   },
-  "limit": {"winding_celsius": $4, "overloads": $6},
+  "limit": {"winding_celsius": $limit, "overloads": $overloads},
   "rebounds": {
     "homes": {
       "growth": [{"outage_minutes": 120, "peak_factor": 2, "hold_minutes": 20}],
@@ -50,8 +51,8 @@ END
 
 # Prints the processor's milliseconds for some runs of a study, and leaves the last report in out.
 milliseconds() {
-  local TIMEFORMAT='%3U %3S' LC_ALL=C
-  { time for _ in $(seq "$1"); do "$PROGRAM" "$2" > out || true; done; } 2>&1 \
+  local runs=$1 file=$2 TIMEFORMAT='%3U %3S' LC_ALL=C
+  { time for _ in $(seq "$runs"); do "$PROGRAM" "$file" > out || true; done; } 2>&1 \
     | awk 'END { print int(1000 * ($1 + $2)) }'
 }
 
