@@ -27,6 +27,7 @@ data DrawnFeeder {
   load: Load,
   outages: [DrawnOutage?; 2],
   rebound: DrawnRebound? = none,
+  has_timer: Bool = false,
 }
 
 data Drawn {
@@ -72,10 +73,11 @@ fn DrawnTransformer.transformer(self) -> Transformer {
 fn normal_kva(load: Load, minute: Int) -> F64 { F64(load) * (40.0 + F64(minute % 170) / 10.0) }
 fn air_at(minute: Int) -> F64 { 15.0 + F64(minute) / 20.0 }
 
-fn Drawn.study(self) -> Study {
+// Few drawn studies would have no timer at all, so a test can ask for that.
+fn Drawn.study(self, allows_timers: Bool = true) -> Study {
   look_ahead = 1 + 5 * @look_ahead
   drawn_feeders = @feeders.filter_map(it => it)
-  feeders = List.filled_by(drawn_feeders.size, i => drawn_feeders[i].feeder("F{i}"))
+  feeders = List.filled_by(drawn_feeders.size, i => drawn_feeders[i].feeder("F{i}", allows_timers))
   last_end =
     feeders.flat_map(feeder => feeder.schedule.outages.map(outage => outage.end)).max() else 0
   minutes = @tail.map(tail => last_end + 1 + 5 * tail) else 200
@@ -98,24 +100,19 @@ fn Drawn.study(self) -> Study {
   }
 }
 
-fn DrawnFeeder.feeder(self, name: Str) -> Feeder {
+fn DrawnFeeder.feeder(self, name: Str, allows_timers: Bool) -> Feeder {
   outages = @outages
     .filter_map(it => it)
     .map(it => Outage { start: 10 * it.start, end: 10 * it.start + 10 + 5 * it.length })
   Feeder {
     name,
     is_essential: @is_essential,
+    has_timer: allows_timers and @has_timer,
     daily_kva: List.filled_by(1440, minute => normal_kva(@load, minute)),
     rebound_name: if @rebound is none { "homes" } else { "{name}'s" },
     rebound: @rebound.map(it => it.rebound()) else samples.homes,
     schedule: Schedule.of(outages),
   }
-}
-
-fn on_timers(study: Study, timers: [Bool]) -> Study {
-  feeders =
-    List.filled_by(study.feeders.size, i => Feeder { ..study.feeders[i], has_timer: timers[i] })
-  Study { ..study, feeders }
 }
 
 data Breaker {
@@ -131,6 +128,7 @@ data Breaker {
 data Switching { at: Int, action: Text, feeder: Int, oil: F64, winding: F64, minutes: List<Int> }
 
 data Model {
+  is_staged: Bool,  // or else it reconnects all at once, and takes no notice of timers
   now: Int,
   oil: F64,
   fast: F64,
@@ -179,9 +177,10 @@ fn is_scheduled(feeder: Feeder, minute: Int) -> Bool {
   feeder.schedule.outages.any(outage => minute >= outage.start and minute < outage.end)
 }
 
-fn Model.new(study: Study) -> Model {
+fn Model.new(study: Study, is_staged: Bool) -> Model {
   (oil_rise, rise) = rises(study.transformer, study.feeders.sum(feeder => feeder.daily_kva[0]))
   Model {
+    is_staged,
     now: 0,
     oil: air_at(0) + oil_rise,
     fast: study.transformer.k21 * rise,
@@ -261,7 +260,7 @@ fn Model.tick(edit self, study: Study) {
   @now += 1
   if @pause > 0 { @pause -= 1 }
   @cut(study)
-  @run_timers(study)
+  if @is_staged { @run_timers(study) }
 }
 
 // Returns the first limit that the minute just gone has broken.
@@ -286,13 +285,13 @@ fn Model.obstacle(self, study: Study, i: Size) -> Text {
   if is_cool { "nothing" } else { "heat" }
 }
 
-fn Model.choose(self, study: Study, is_staged: Bool) -> Size? {
+fn Model.choose(self, study: Study) -> Size? {
   var ready = List<Size>()
   for i, feeder in study.feeders {
     if not @breakers[i].is_on and not is_scheduled(feeder, @now) { ready.push(i) }
   }
 
-  if is_staged {
+  if @is_staged {
     if @pause > 0 { return none }
     ready.retain(i => @obstacle(study, i) == "nothing")
     ready.sort_by(i => (not study.feeders[i].is_essential, -@breakers[i].minutes))
@@ -315,14 +314,14 @@ data Run {
 }
 
 fn Run.of(study: Study, is_staged: Bool) -> Run {
-  var model = Model.new(study)
+  var model = Model.new(study, is_staged)
   var order = List<(Int, Int, Int)>(), hot_times = List<Int>(), life = 0.0
   var windings: List<F64> = [model.winding()], oils: List<F64> = [model.oil]
   var broken = List<(Int, Overload)>(), waits = List<(Int, Text)>()
   if not model.is_cool(study) { hot_times.push(0) }
   model.cut(study)
   while model.now < study.minutes {
-    while model.choose(study, is_staged) is some(i) {
+    while model.choose(study) is some(i) {
       order.push((i, model.now - model.breakers[i].minutes, model.now))
       model.close(i)
       model.pause = study.closing_gap
@@ -384,8 +383,7 @@ fn check_outcome(actual: Outcome, run: Run) {
 // Checks the report that has this restoration as its timetable, and the other as its comparison.
 fn check_against_model(study: Study, is_staged: Bool) {
   kinds = [is_staged, not is_staged]
-  without_timers = on_timers(study, [false; 4])
-  runs = kinds.map(staged => Run.of(if staged { study } else { without_timers }, staged))
+  runs = kinds.map(staged => Run.of(study, staged))
   outcomes = kinds.map(staged => {
     Outcome.of(if staged { restoration.staged(study) } else { restoration.all_at_once(study) })
   })
@@ -530,27 +528,32 @@ fn Model.notes_on_rebounds(self, study: Study) -> List<Text> {
 }
 
 test "the timetable matches the model's" (drawn: Drawn) {
+  check_against_model(drawn.study(allows_timers: false), is_staged: true)
+}
+
+test "the timetable matches the model's when feeders have timers" (drawn: Drawn) {
   check_against_model(drawn.study(), is_staged: true)
 }
 
-test "the timetable matches the model's when feeders have timers" (
-  drawn: Drawn,
-  timers: [Bool; 4],
-) {
-  check_against_model(on_timers(drawn.study(), timers), is_staged: true)
+test "reconnecting all at once matches the model" (drawn: Drawn) {
+  check_against_model(drawn.study(allows_timers: false), is_staged: false)
 }
 
-test "reconnecting all at once matches the model" (drawn: Drawn) {
-  check_against_model(drawn.study(), is_staged: false)
+// The feeders of the tight studies below. All four are due at minute 60, and one is cut again
+// at 90.
+const first_hour: [DrawnOutage?; 2] = [DrawnOutage { start: 0, length: 10 }, none]
+const large = DrawnFeeder { is_essential: false, load: 7, outages: first_hour }
+const clinic = DrawnFeeder { is_essential: true, load: 5, outages: first_hour }
+const small = DrawnFeeder { is_essential: false, load: 1, outages: first_hour }
+
+const cut_twice = DrawnFeeder {
+  is_essential: false,
+  load: 6,
+  outages: [DrawnOutage { start: 1, length: 8 }, DrawnOutage { start: 9, length: 2 }],
 }
 
 // Generated studies are seldom decided by a look-ahead's last minute, or by a cut that's inside it.
 test "the timetable matches the model's when the limit is tight" {
-  cut_once: [DrawnOutage?; 2] = [DrawnOutage { start: 0, length: 10 }, none]
-  cut_twice: [DrawnOutage?; 2] = [
-    DrawnOutage { start: 1, length: 8 },
-    DrawnOutage { start: 9, length: 2 },
-  ]
   rebound = each<DrawnRebound?>(none, DrawnRebound {
     first: DrawnGrowth { gap: 2, peak: 0, hold: 1 },
     later: [DrawnGrowth { gap: 8, peak: 1, hold: 3 }, none],
@@ -558,12 +561,7 @@ test "the timetable matches the model's when the limit is tight" {
   })
 
   drawn = Drawn {
-    feeders: [
-      DrawnFeeder { is_essential: false, load: 7, outages: cut_once },
-      DrawnFeeder { is_essential: false, load: 6, outages: cut_twice, rebound },
-      DrawnFeeder { is_essential: true, load: 5, outages: cut_once },
-      none,
-    ],
+    feeders: [large, DrawnFeeder { ..cut_twice, rebound }, clinic, none],
     look_ahead: each(0, 1, 3, 12),
     limit: each(0..13),
     oil_limit: none,
@@ -575,18 +573,8 @@ test "the timetable matches the model's when the limit is tight" {
 
 // Generated studies seldom have load, heat and the gap all holding feeders back.
 test "the timetable matches the model's when every limit is tight" {
-  cut_once: [DrawnOutage?; 2] = [DrawnOutage { start: 0, length: 10 }, none]
-  cut_twice: [DrawnOutage?; 2] = [
-    DrawnOutage { start: 1, length: 8 },
-    DrawnOutage { start: 9, length: 2 },
-  ]
   drawn = Drawn {
-    feeders: [
-      DrawnFeeder { is_essential: false, load: 7, outages: cut_once },
-      DrawnFeeder { is_essential: false, load: 6, outages: cut_twice },
-      DrawnFeeder { is_essential: true, load: 5, outages: cut_once },
-      DrawnFeeder { is_essential: false, load: 1, outages: cut_once },
-    ],
+    feeders: [large, cut_twice, clinic, small],
     look_ahead: each(1, 6),
     limit: each(7, 12),
     oil_limit: none,
@@ -602,18 +590,13 @@ test "the timetable matches the model's when every limit is tight" {
 
 // Generated studies seldom have a feeder held back by a timer that's still to close.
 test "the timetable matches the model's when timers close inside tight look-aheads" {
-  early: [DrawnOutage?; 2] = [DrawnOutage { start: 0, length: 10 }, none]
-  late: [DrawnOutage?; 2] = [DrawnOutage { start: 0, length: 12 }, none]
-  cut_twice: [DrawnOutage?; 2] = [
-    DrawnOutage { start: 1, length: 8 },
-    DrawnOutage { start: 9, length: 2 },
-  ]
+  ten_minutes_longer: [DrawnOutage?; 2] = [DrawnOutage { start: 0, length: 12 }, none]
   drawn = Drawn {
     feeders: [
-      DrawnFeeder { is_essential: false, load: 7, outages: late },
-      DrawnFeeder { is_essential: false, load: 6, outages: cut_twice },
-      DrawnFeeder { is_essential: true, load: 5, outages: early },
-      DrawnFeeder { is_essential: false, load: 1, outages: early },
+      DrawnFeeder { ..large, outages: ten_minutes_longer, has_timer: each(false, true) },
+      DrawnFeeder { ..cut_twice, has_timer: each(false, true) },
+      DrawnFeeder { ..clinic, has_timer: each(false, true) },
+      small,
     ],
     look_ahead: each(2, 6),
     limit: each(7, 12),
@@ -622,8 +605,7 @@ test "the timetable matches the model's when timers close inside tight look-ahea
     closing_gap: 4,
   }
 
-  timers = [each(false, true), each(false, true), each(false, true), false]
-  check_against_model(on_timers(drawn.study(), timers), is_staged: true)
+  check_against_model(drawn.study(), is_staged: true)
 }
 
 // Generated studies seldom have closings in the very minutes around a warning. Here F0's load
