@@ -4,8 +4,6 @@ import time
 
 pub const minutes_per_day = 1440
 
-pub type Minutes = Int where it >= 0, "can't be negative"
-
 // The minutes are counted from the start of 1970.
 pub data LocalTime { minutes: Int }
 

@@ -1,6 +1,5 @@
 // The overcurrent protection's limits on how long the transformer may carry a high load.
-import ./clock { Minutes }
-import ./thermal { Positive }
+import ./ranges { Minutes, Positive }
 
 // The load may be at or over `kva` for at most `minutes` in a row.
 pub data Overload { kva: Positive, minutes: Minutes }

@@ -2,9 +2,7 @@
 // Demand holds at a multiple of normal while they all run, and then decays as thermostats open.
 import json { Json }
 import ./curve { Curve, Point }
-import ./thermal { AtLeastOne, Positive }
-
-pub type NotNegative = F64 where it >= 0.0, "can't be negative"
+import ./ranges { AtLeastOne, NotNegative, Positive }
 
 // The surge that follows an outage of one length.
 pub data Growth { outage_minutes: Positive, peak_factor: AtLeastOne, hold_minutes: NotNegative }

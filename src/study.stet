@@ -1,7 +1,8 @@
 // All that the engineer has told us, after it has been checked. A time is a count of minutes from
 // the study's start, and minute m lasts from time m to time m + 1.
-import ./clock { LocalTime, Minutes, minutes_per_day }
+import ./clock { LocalTime, minutes_per_day }
 import ./overload { Overload }
+import ./ranges { Minutes }
 import ./rebound { Rebound }
 import ./schedule { Schedule, covers }
 import ./thermal { Limit, Transformer }

@@ -1,10 +1,11 @@
 // Reads the engineer's JSON file, checks that its parts agree, and turns it into a Study.
 import json { Json }
 import unicode
-import ./clock { LocalTime, Minutes, minutes_per_day }
+import ./clock { LocalTime, minutes_per_day }
 import ./curve { Curve, Point }
 import ./overload { Overload }
-import ./rebound { NotNegative, Rebound }
+import ./ranges { AirCelsius, LookAhead, Minutes, NotNegative }
+import ./rebound { Rebound }
 import ./schedule { Outage, Schedule }
 import ./study { Feeder, Study }
 import ./thermal { Limit, Transformer }
@@ -12,10 +13,8 @@ import ./thermal { Limit, Transformer }
 // Says where the file is wrong, and how.
 pub data Invalid { message: Text }
 
-type LookAhead = Int where it >= 1, "must be at least 1"
 type Name = Text where not it.is_blank(), "can't be blank"
 type DailyLoad = List<NotNegative> where it.size > 0, "needs at least one value"
-type AirCelsius = F64 where -100.0 <= it <= 100.0, "must be an air temperature, from -100 to 100"
 
 data StudyFile {
   from: LocalTime,

@@ -1,9 +1,7 @@
 // How a transformer heats up and ages, by the equations of IEC 60076-7, the loading guide for
 // oil-immersed transformers. Temperatures are in °C, and rises in kelvin.
 import json { Json }
-
-pub type Positive = F64 where it > 0.0, "must be above 0"
-pub type AtLeastOne = F64 where it >= 1.0, "must be at least 1"
+import ./ranges { AtLeastOne, Positive }
 
 // The winding's insulation: plain kraft paper, or thermally upgraded paper.
 pub type Paper = kraft | upgraded
