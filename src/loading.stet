@@ -1,6 +1,7 @@
 // What load a restoration put on the transformer, and which overload limits that broke.
-import ./overload { Overload, are_runs, breaks, breaks_any, count_minute, reaches }
+import ./overload { Overload, are_runs, breaks, breaks_any, count_minute }
 import ./peak { Peak }
+import ./rounding { reaches }
 import ./substation { Substation }
 
 // A minute that breaks an overload limit, and the place in the study of the first that it breaks.

@@ -1,16 +1,9 @@
 // The overcurrent protection's limits on how long the transformer may carry a high load.
 import ./ranges { Minutes, Positive }
+import ./rounding { reaches }
 
 // The load may be at or over `kva` for at most `minutes` in a row.
 pub data Overload { kva: Positive, minutes: Minutes }
-
-// True if the load is at or over this level. Rounding makes 400 kVA times 2.3 a hair under 920, so
-// a load that's short by less than a trillionth counts too.
-pub fn reaches(kva: F64, level: F64) -> Bool {
-  claim if level > 0.0 and kva >= level { result }
-
-  kva >= level * (1.0 - 1e-12)
-}
 
 // The load is at or over the limit in this minute, and in all of those before it that the limit
 // allows. Nothing before the study counts.

@@ -21,8 +21,3 @@ test "each limit has its own run, and the first listed is named" {
   loads = [200.0, 100.0, 200.0, 100.0]
   expect broken(limits, loads) == "1.00" and broken(limits.reversed(), loads) == "0.01"
 }
-
-test "a load that's at a level on paper reaches it" {
-  expect 400.0 * 2.3 < 920.0 and reaches(400.0 * 2.3, 920.0)
-  expect not reaches(919.999_999, 920.0) and not reaches(0.0, 1e-300)
-}

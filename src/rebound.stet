@@ -42,10 +42,6 @@ pub fn Rebound.after(self, outage_minutes: F64) -> Surge {
 // The longest outage that the rebound covers.
 pub fn Rebound.last_outage_minutes(self) -> F64 { @growth[@growth.size - 1].outage_minutes }
 
-// Rounds the outage down. The arithmetic can leave what's carried over a hair short of a whole
-// minute, so a billionth of one is let off.
-pub fn Surge.whole_outage_minutes(self) -> F64 { (@outage_minutes + 1e-9).floor() }
-
 // Returns the demand as a multiple of normal, once the feeder has been on for `minutes_on`.
 pub fn Surge.factor(self, minutes_on: Int) -> F64 {
   1.0 + (@peak_factor - 1.0) * @share_left(minutes_on)

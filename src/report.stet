@@ -4,10 +4,9 @@ import unicode
 import ./downtime { Interruption }
 import ./last_closing { timer_before_heat, timer_before_load }
 import ./outcome { Outcome }
-import ./overload { reaches }
+import ./rounding { is_under, reaches }
 import ./short_rebound { ShortRebound }
 import ./study { Study }
-import ./thermal { is_under }
 
 pub fn render(study: Study, staged: Outcome, at_once: Outcome) -> Text {
   claim if not staged.is_sound() { result.contains("WARNING") }

@@ -1,5 +1,6 @@
 // A rebound is "short" if a timetable uses it for a longer outage than its last point covers. A
 // surge stops growing at that point, so it may then be too low.
+import ./rounding { whole_minutes }
 import ./substation { Substation }
 import ./timetable { surge_of }
 
@@ -12,7 +13,7 @@ spec fn short_rebound_at(station: Substation, index: Int) -> ShortRebound? {
   surge = try surge_of(station.study, station.closings, index)
   feeder = station.study.feeders[station.closings[index].feeder]
   ends_at = feeder.rebound.growth[feeder.rebound.growth.size - 1].outage_minutes
-  used_for = surge.whole_outage_minutes()
+  used_for = whole_minutes(surge.outage_minutes)
   if used_for > ends_at {
     ShortRebound { rebound_name: feeder.rebound_name, ends_at, used_for }
   } else {
@@ -68,7 +69,7 @@ fn longest_use_if_short(station: Substation, rebound_name: Str) -> ShortRebound?
     feeder = station.study.feeders[closing.feeder]
     if feeder.rebound_name != rebound_name { continue }
     ends_at = feeder.rebound.last_outage_minutes()
-    used_for = closing.surge.whole_outage_minutes()
+    used_for = whole_minutes(closing.surge.outage_minutes)
     if used_for > ends_at and used_for > (longest?.used_for else 0.0) {
       longest = ShortRebound { rebound_name, ends_at, used_for }
     }

@@ -2,6 +2,7 @@
 // oil-immersed transformers. Temperatures are in °C, and rises in kelvin.
 import json { Json }
 import ./ranges { AtLeastOne, Positive }
+import ./rounding { is_under }
 
 // The winding's insulation: plain kraft paper, or thermally upgraded paper.
 pub type Paper = kraft | upgraded
@@ -66,10 +67,6 @@ pub fn Paper.aging_rate(self, winding: F64) -> F64 {
     :upgraded => (15_000.0 / (110.0 + 273.0) - 15_000.0 / (winding + 273.0)).exp()
   }
 }
-
-// Rounding can make 20.4 + 52.3 a hair under 72.7, so a temperature that's short of a figure by
-// less than a billionth of a kelvin counts as that figure. One that has overflowed isn't under it.
-pub fn is_under(celsius: F64, figure: F64) -> Bool { figure - celsius >= 1e-9 }
 
 pub data Limit { winding: F64, oil: F64? = none }
 
