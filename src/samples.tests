@@ -34,6 +34,7 @@ pub fn feeder(name: Str, kva: F64, outages: [(Size, Size)]) -> Feeder {
   Feeder {
     name,
     is_essential: false,
+    has_timer: false,
     daily_kva: List.filled(1440, kva),
     rebound_name: "homes",
     rebound: homes,
@@ -55,14 +56,17 @@ pub fn too_heavy(light: Feeder, from: Size, until: Size = 1440) -> Feeder {
 // A small study file, which tests vary by replacing parts of its text.
 pub const file: Str = embed "../test/small.json"
 
-// Ten hours at 20 °C, with a limit of 120 °C and a look-ahead of two hours.
+// Ten hours at 20 °C, with a limit of 120 °C and a look-ahead of two hours. It has no gap and no
+// overload limit.
 pub fn study_of(feeders: [Feeder]) -> Study {
   Study {
     start: LocalTime { minutes: 0 },
     minutes: 600,
     look_ahead: 120,
+    closing_gap: 0,
     transformer,
     limit: Limit { winding: 120.0 },
+    overloads: [],
     air: List.filled(720, 20.0),
     feeders,
   }

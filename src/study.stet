@@ -10,8 +10,8 @@ import ./thermal { Limit, Transformer }
 pub data Feeder {
   name: Text,
   is_essential: Bool,
-  has_timer: Bool = false,  // it comes back as each outage ends, and can't be held back
-  daily_kva: List<F64>,     // the normal load in each of the study's first 1,440 minutes
+  has_timer: Bool,       // it comes back as each outage ends, and can't be held back
+  daily_kva: List<F64>,  // the normal load in each of the study's first 1,440 minutes
   rebound_name: Text,
   rebound: Rebound,
   schedule: Schedule,
@@ -21,10 +21,10 @@ pub data Study {
   start: LocalTime,
   minutes: Size,
   look_ahead: Size,
-  closing_gap: Minutes = 0,  // the least time from one reconnection to the next
+  closing_gap: Minutes,  // the least time from one reconnection to the next
   transformer: Transformer,
   limit: Limit,
-  overloads: List<Overload> = [],
+  overloads: List<Overload>,
   air: List<F64>,  // for each minute, as far as the last look-ahead reaches
   feeders: List<Feeder>,
 } where minutes > 0, air.size == minutes + look_ahead
