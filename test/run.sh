@@ -23,6 +23,10 @@ expect_text() {
 expect_exit 0 "$PROGRAM" "$example"
 diff "$project/examples/winter-evening.txt" out
 
+# README.md shows that whole report, indented.
+sed -n '/^    Switching timetable$/,/^[^ ]/p' "$project/README.md" | sed '$d' | sed '$d; s/^    //' > shown
+diff shown out
+
 expect_exit 0 "$PROGRAM" < "$example"
 diff "$project/examples/winter-evening.txt" out
 
