@@ -37,11 +37,8 @@ pub fn Downtime.of(station: Substation) -> Downtime {
   }
 
   // A feeder's three causes add up to exactly its extra minutes.
-  claim result.delays == station.delays and every feeder, delay in result.delays {
-    delay.total() == result.extra_minutes(feeder)
-  } by {
-    totals_are_exact(station, result.interruptions)
-  }
+  claim result.delays == station.delays
+    and every feeder, delay in result.delays { delay.total() == result.extra_minutes(feeder) }
 
   // Nobody is listed as still off just when every feeder is on in the study's last minute.
   claim if station.now == station.study.minutes {

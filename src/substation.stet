@@ -165,14 +165,17 @@ pub fn Substation.with_timers(study: Study) -> Substation {
 
   var station = Substation.new(study)
   for index, feeder in study.feeders {
+    // Only the earlier feeders' timers have closed so far.
     invariant every it in station.closings {
       it.by_timer and it.feeder < index and study.feeders[it.feeder].has_timer
     }
 
+    // Their closings are all in.
     invariant every earlier in 0..index { keeps_to_its_timer(study, station.closings, earlier) }
 
     if not feeder.has_timer { continue }
     for minute in 0..study.minutes {
+      // This feeder's closings join them, and no other's.
       invariant every it in station.closings {
         it.by_timer and it.feeder <= index and study.feeders[it.feeder].has_timer
       }
