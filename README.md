@@ -11,7 +11,7 @@ reconnecting everything at once.
 
 ## How it plans
 
-These words have one meaning each, here and in the code.
+This page and the code use a few words in an exact sense.
 
 - A **closing** is any closing of a feeder's breaker that brings the feeder back, whether a timer or
   the operator does it.
@@ -194,7 +194,7 @@ It's JSON, so start from [the example](examples/winter-evening.json). Times are 
 |-|-|
 | `from`, `until` | The time to follow. Start some hours before the first outage, and end some hours after the last. |
 | `look_ahead_minutes` | How far to look before each reconnection. It's 360 if it's left out. |
-| `minutes_between_closings` | The gap, which is the least time from one reconnection to the next, even for an essential feeder. With 5, one at 19:00 lets the next come at 19:05. Cuts neither wait for it nor start it. It's 0 if it's left out. |
+| `minutes_between_closings` | The gap, which is the least time from one reconnection to the next, even for an essential feeder. With 5, one at 19:00 lets the next come at 19:05. Cuts and timers neither wait for it nor start it, despite its name. It's 0 if it's left out. |
 | `transformer` | The constants of the IEC 60076-7 thermal model, which are listed below. |
 | `limit` | `winding_celsius` is the temperature limit for the hot spot. `oil_celsius` is an optional one for the top oil, and then both have to hold. `overloads` is optional too, and is explained below. |
 | `air` | Readings, each with `at` and `celsius`, in order. They have to reach from `from` to one look-ahead past `until`. |

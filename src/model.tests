@@ -106,7 +106,7 @@ test "the timetable matches the model's when every limit is tight" {
       DrawnOverload { level: each(3, 6), minutes: each(1, 4, 9) },
       DrawnOverload { level: 9, minutes: 0 },
     ],
-    closing_gap: each(0, 1, 4),
+    reconnection_gap: each(0, 1, 4),
   }
 
   check_against_model(drawn.study(), is_staged: true)
@@ -126,7 +126,7 @@ test "the timetable matches the model's when timers close inside tight look-ahea
     limit: each(7, 12),
     oil_limit: none,
     overloads: [each<DrawnOverload?>(none, DrawnOverload { level: 6, minutes: 4 }), none],
-    closing_gap: 4,
+    reconnection_gap: 4,
   }
 
   check_against_model(drawn.study(), is_staged: true)

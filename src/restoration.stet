@@ -57,7 +57,7 @@ pub fn staged(study: Study) -> Substation {
   }
 
   claim before Substation.reconnect(at, feeder) { is_first_in_line(at, feeder) }
-  claim keeps_the_gap(result.closings, study.closing_gap)
+  claim keeps_the_gap(result.closings, study.reconnection_gap)
 
   // A feeder on a timer is off for exactly its scheduled minutes, and only its timer closes it. No
   // other feeder is let off the rules above.

@@ -74,13 +74,13 @@ test "reconnections keep their gap, and those that fit then are ranked afresh" {
     feeder("B", 10.0, [(0, 60)]),
     essential(feeder("C", 10.0, [(0, 61)])),
   ]
-  (closing_gap, expected) = each(
+  (reconnection_gap, expected) = each(
     (0, "B@60 A@60 C@61"),
     (1, "B@60 C@61 A@62"),
     (5, "B@60 C@65 A@70"),
     (Int.max_value(), "B@60"),
   )
-  study = Study { ..study_of(feeders), closing_gap }
+  study = Study { ..study_of(feeders), reconnection_gap }
   expect order(staged(study)) == expected
   expect order(all_at_once(study)) == "A@60 B@60 C@61"
 }
@@ -91,7 +91,7 @@ test "neither a cut nor the study's start begins a gap, and a cut doesn't wait f
     feeder("B", 10.0, [(1, 300)]),
     feeder("C", 10.0, [(3, 9)]),
   ]
-  study = Study { ..study_of(feeders), closing_gap: 30 }
+  study = Study { ..study_of(feeders), reconnection_gap: 30 }
   station = staged(study)
   expect order(station) == "A@2 C@32 B@300" and station.closings[1].off_at == 3
 }
@@ -128,8 +128,8 @@ test "a look-ahead's loads end one minute before its last temperature" {
 test "a wait is for load even if heat or the gap would have stopped the feeder first" {
   // With A on, the winding would reach its limit within minutes, and the run would last an hour.
   study = study_of([feeder("A", 3000.0, [(0, 500)]), feeder("B", 1.0, [(0, 500)])])
-  for closing_gap in [0, 30] {
-    spaced = Study { ..study, closing_gap }
+  for reconnection_gap in [0, 30] {
+    spaced = Study { ..study, reconnection_gap }
     expect staged(limited_to(3000.0, 60, spaced)).delays == [Delay { load: 100 }, Delay {}]
     expect staged(spaced).delays == [Delay { heat: 100 }, Delay {}]
   }
@@ -137,7 +137,7 @@ test "a wait is for load even if heat or the gap would have stopped the feeder f
 
 test "a wait is judged after its minute's reconnections, and a second outage has no cause" {
   feeders = [feeder("A", 100.0, [(0, 60)]), feeder("B", 100.0, [(0, 60), (62, 65)])]
-  study = Study { ..study_of(feeders), closing_gap: 20 }
+  study = Study { ..study_of(feeders), reconnection_gap: 20 }
   expect staged(study).delays == [Delay {}, Delay { switching: 17 }]
 
   // B would fit at minute 60 if A weren't closed first.
@@ -152,7 +152,7 @@ test "a feeder that's due sooner can take an essential one's room, but not if th
 
 test "a timer closes as its outage ends, whatever the heat, the load and the gap" {
   heavy = timed(feeder("A", 3000.0, [(120, 150), (0, 60), (60, 130), (155, 160)]))
-  study = Study { ..limited_to(100.0, 0, study_of([heavy])), closing_gap: 30 }
+  study = Study { ..limited_to(100.0, 0, study_of([heavy])), reconnection_gap: 30 }
   station = staged(study)
   expect order(station) == "A@150 A@160" and station.delays == [Delay {}]
   expect station.kva == all_at_once(study).kva
@@ -165,7 +165,7 @@ test "a timer neither waits for the gap nor starts one, and doesn't end one" {
     timed(feeder("S", 10.0, [(0, 59)])),
     essential(timed(feeder("T", 10.0, [(0, 63)]))),
   ]
-  expect order(staged(Study { ..study_of(feeders), closing_gap: 5 })) == "S@59 A@60 T@63 B@65"
+  expect order(staged(Study { ..study_of(feeders), reconnection_gap: 5 })) == "S@59 A@60 T@63 B@65"
 }
 
 // A would fit at minute 120 if T stayed off. Its minute agrees with a separate integration.

@@ -63,7 +63,7 @@ pub fn study_of(feeders: [Feeder]) -> Study {
     start: LocalTime { minutes: 0 },
     minutes: 600,
     look_ahead: 120,
-    closing_gap: 0,
+    reconnection_gap: 0,
     transformer,
     limit: Limit { winding: 120.0 },
     overloads: [],

@@ -21,7 +21,7 @@ pub data Study {
   start: LocalTime,
   minutes: Size,
   look_ahead: Size,
-  closing_gap: Minutes,  // the least time from one reconnection to the next
+  reconnection_gap: Minutes,  // the least time from one reconnection to the next
   transformer: Transformer,
   limit: Limit,
   overloads: List<Overload>,

@@ -60,7 +60,7 @@ pub fn parse(source: [u8]) -> Study {
     start: file.from,
     minutes,
     look_ahead: file.look_ahead_minutes,
-    closing_gap: file.minutes_between_closings,
+    reconnection_gap: file.minutes_between_closings,
     transformer: file.transformer,
     limit: Limit { winding: file.limit.winding_celsius, oil: file.limit.oil_celsius },
     overloads: file.limit.overloads,

@@ -47,8 +47,8 @@ fn with_gap(value: Str) -> Text {
 }
 
 test "the gap between closings is a whole number from 0, and is 0 if it's left out" {
-  expect parse(samples.file).closing_gap == 0
-  expect parse(with_gap("5")).closing_gap == 5
+  expect parse(samples.file).reconnection_gap == 0
+  expect parse(with_gap("5")).reconnection_gap == 5
   expect refusal(with_gap(each("0", "9223372036854775807"))) == "accepted"
   expect refusal(with_gap("-1")) == `"minutes_between_closings": can't be negative`
   expect refusal(with_gap(each("1.5", `"5"`, "null"))).starts_with(`"minutes_between_closings"`)

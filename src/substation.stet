@@ -259,10 +259,14 @@ fn Substation.is_due(self, feeder: Size, minute: Size) -> Bool {
 
 // True if the last reconnection was too recent for there to be another now.
 pub fn Substation.is_in_gap(self) -> Bool {
-  claim result == any it in @closings { not it.by_timer and @now - it.on_at < @study.closing_gap }
+  claim result == any it in @closings {
+    not it.by_timer and @now - it.on_at < @study.reconnection_gap
+  }
 
   // In planning order, the last closing is the latest reconnection, if there has been one.
-  @closings.last() is some(last) and not last.by_timer and @now - last.on_at < @study.closing_gap
+  @closings.last() is some(last)
+    and not last.by_timer
+    and @now - last.on_at < @study.reconnection_gap
 }
 
 // Returns the supply that a feeder would have if it came back at `on_at`.

@@ -24,7 +24,8 @@ expect_exit 0 "$PROGRAM" "$example"
 diff "$project/examples/winter-evening.txt" out
 
 # README.md shows that whole report, indented.
-sed -n '/^    Switching timetable$/,/^[^ ]/p' "$project/README.md" | sed '$d' | sed '$d; s/^    //' > shown
+grep -A $(($(wc -l < out) - 1)) '^    Switching timetable$' "$project/README.md" \
+  | sed 's/^    //' > shown
 diff shown out
 
 expect_exit 0 "$PROGRAM" < "$example"

@@ -35,7 +35,7 @@ pub data Drawn {
   transformer: DrawnTransformer? = none,
   tail: Tens? = none,  // if it's drawn, the study ends this soon after the last outage
   overloads: [DrawnOverload?; 2] = [none, none],
-  closing_gap: Tens = 0,  // in single minutes
+  reconnection_gap: Tens = 0,  // in single minutes
 }
 
 fn DrawnRebound.rebound(self) -> Rebound {
@@ -83,7 +83,7 @@ pub fn Drawn.study(self, allows_timers: Bool = true) -> Study {
     ..samples.study_of([]),
     minutes,
     look_ahead,
-    closing_gap: @closing_gap,
+    reconnection_gap: @reconnection_gap,
     transformer: @transformer.map(it => it.transformer()) else samples.transformer,
     limit: Limit {
       winding: 70.0 + 5.0 * F64(@limit),

@@ -222,7 +222,7 @@ pub fn Run.of(study: Study, is_staged: Bool) -> Run {
     while model.choose(study) is some(i) {
       order.push((i, model.now - model.breakers[i].minutes, model.now))
       model.close(i)
-      model.pause = study.closing_gap
+      model.pause = study.reconnection_gap
     }
 
     for i, feeder in study.feeders {
